@@ -1,0 +1,50 @@
+// Turns what the teacher typed into the capital letters that go in the grid.
+import unicode
+
+pub type Letters = List<Char> where it.size > 0
+
+// The spelling is for people to read, and keeps its spaces and punctuation, as in DON'T.
+pub data Word { spelling: Text, letters: Letters }
+
+// These entries have no letters, or have something that can't go in a square, such as a digit.
+pub data NotWords { entries: List<Text> }
+
+// Reads a spelling list, whose words are separated by line breaks, commas or tabs.
+pub fn parse_spelling_list(text: Str) -> List<Word> {
+  parse_entries(unicode.split_where(text, c => c is '\n' | '\r' | ',' | '\t'))
+}
+
+// Spaces separate banned words too. If "darn heck" were one entry, neither word would be kept out,
+// and nothing on the page would show it.
+pub fn parse_banned_list(text: Str) -> List<Word> {
+  parse_entries(unicode.split_where(text, c => c == ',' or c.is_space()))
+}
+
+fn parse_entries(entries: [Str]) -> List<Word> {
+  var words = List<Word>(), seen = Set<Text>(), rejected = List<Text>()
+  for entry in entries {
+    spelling = capitalize(entry)
+    if spelling.is_empty() or seen.has(spelling) { continue }
+    seen.add(spelling)
+    if parse(spelling, is_joiner) is some(word) {
+      words.push(word)
+    } else {
+      rejected.push(unicode.trim(entry))
+    }
+  }
+
+  if not rejected.is_empty() { fail NotWords { entries: rejected } }
+  words
+}
+
+// Returns none if there are no letters, or if something is neither a letter nor to be left out.
+fn parse(spelling: Str, is_left_out: fn(Char) -> Bool) -> Word? {
+  kept = spelling.char_list().filter(c => not is_left_out(c))
+  if not kept.all(c => unicode.is_letter(c)) { return none }
+  Word { spelling, letters: try Letters.of(kept) }
+}
+
+// An accent may be typed apart from its letter, so this joins them to share a square.
+fn capitalize(text: Str) -> Text { unicode.nfc(unicode.upper(unicode.words(text).join(" "))) }
+
+fn is_joiner(c: Char) -> Bool { c is ' ' | '-' | '\'' | '’' | '.' }

@@ -1,0 +1,31 @@
+fn spellings(words: [Word]) -> List<Text> { words.map(word => word.spelling) }
+
+test "line breaks, commas and tabs separate words" {
+  words = parse_spelling_list("cat, dog\r\n\n  Bird\tfish\rant,")
+  expect spellings(words) == ["CAT", "DOG", "BIRD", "FISH", "ANT"]
+}
+
+test "only a word's letters go in the grid" {
+  expect parse_spelling_list("ice  cream\ndon’t") == [
+    Word { spelling: "ICE CREAM", letters: "ICECREAM".char_list() },
+    Word { spelling: "DON’T", letters: "DONT".char_list() },
+  ]
+}
+
+test "an accented letter takes one square, however it was typed" {
+  expect parse_spelling_list(each("caf\u{e9}", "cafe\u{301}"))[0].letters == "CAFÉ".char_list()
+}
+
+expect spellings(parse_spelling_list("cat, dog, Cat")) == ["CAT", "DOG"]
+expect spellings(parse_banned_list("darn heck,\ngo-away")) == ["DARN", "HECK", "GO-AWAY"]
+expect parse_spelling_list("1. cat, dog, --") fails NotWords { entries: ["1. cat", "--"] }
+expect parse_banned_list("darn;heck") fails NotWords { entries: ["darn;heck"] }
+
+test "any text gives words of letters, or names an entry" (text: Text) {
+  words = parse_spelling_list(text) catch e {
+    expect not e.entries.is_empty()
+    return
+  }
+
+  expect words.all(word => word.letters.all(c => unicode.is_letter(c)))
+}
