@@ -34,3 +34,15 @@ test "a list that can't be used is refused" with scenarios {
       == refused(2, ["\"r2d2\" isn't a word that can be spelled in letters"])
   })
 }
+
+test "every word that lies inside another is named" with scenarios {
+  with_tool(() => {
+    write_file("rude", "darn hell")
+    write_file("unkind", "fat")
+    expect run_command("-b rude -b unkind", input: "star, rat, shell, father") == refused(1, [
+      "RAT lies inside STAR, backwards",
+      "the banned word HELL lies inside SHELL",
+      "the banned word FAT lies inside FATHER",
+    ])
+  })
+}

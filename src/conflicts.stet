@@ -1,0 +1,89 @@
+// Finds the words that no arrangement could satisfy, before any is tried.
+import ./words { Word }
+
+// Wherever `outer` is put, `inner` reads there too.
+pub data Nesting { inner: Word, outer: Word }
+
+pub fn Nesting.text(self) -> Text {
+  manner = if has_run(@outer.letters, @inner.letters) { "" } else { ", backwards" }
+  "{@inner.spelling} lies inside {@outer.spelling}{manner}"
+}
+
+// Returns each listed word that lies inside another, forwards or backwards.
+pub fn nested_words(listed: [Word]) -> List<Nesting> {
+  claim every nesting in result { lies_inside(nesting.inner, nesting.outer) }
+  claim every i, inner in listed {
+    every j, outer in listed {
+      if i != j and lies_inside(inner, outer) {
+        any nesting in result { nesting.inner == inner }
+      }
+    }
+  }
+
+  var found = List<Nesting>()
+  for at, inner in listed {
+    if find_outer(inner, listed, at) is some(outer) {
+      found.push(Nesting { inner, outer: listed[outer] })
+    }
+  }
+
+  found
+}
+
+// Returns each banned word that lies inside a listed word, forwards or backwards.
+pub fn nested_bans(banned: [Word], listed: [Word]) -> List<Nesting> {
+  claim every nesting in result { lies_inside(nesting.inner, nesting.outer) }
+  claim every inner in banned {
+    every outer in listed {
+      if lies_inside(inner, outer) {
+        any nesting in result { nesting.inner == inner }
+      }
+    }
+  }
+
+  var found = List<Nesting>()
+  for inner in banned {
+    if find_outer(inner, listed, none) is some(outer) {
+      found.push(Nesting { inner, outer: listed[outer] })
+    }
+  }
+
+  found
+}
+
+// Returns the position of a word that holds `inner`, other than the one at `skipped`.
+fn find_outer(inner: Word, listed: [Word], skipped: Int?) -> Size? {
+  claim if result is some(at) {
+    at < listed.size and at != skipped and lies_inside(inner, listed[at])
+  }
+
+  claim if result is none {
+    every at, outer in listed { at == skipped or not lies_inside(inner, outer) }
+  }
+
+  backwards = inner.letters.reversed()
+  for at, outer in listed {
+    if at == skipped { continue }
+    if has_run(outer.letters, inner.letters) or has_run(outer.letters, backwards) { return at }
+  }
+
+  none
+}
+
+fn has_run(letters: [Char], run: [Char]) -> Bool {
+  claim result == is_run(letters, run)
+
+  for at in 0..letters.size - run.size + 1 {
+    if letters[at..at + run.size] == run { return true }
+  }
+
+  false
+}
+
+spec fn lies_inside(inner: Word, outer: Word) -> Bool {
+  is_run(outer.letters, inner.letters) or is_run(outer.letters, inner.letters.reversed())
+}
+
+spec fn is_run(letters: [Char], run: [Char]) -> Bool {
+  any at in 0..=letters.size - run.size { letters[at..at + run.size] == run }
+}

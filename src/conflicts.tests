@@ -1,0 +1,22 @@
+import ./words { parse_banned_list, parse_spelling_list }
+
+fn nested(list: Str) -> List<Text> {
+  nested_words(parse_spelling_list(list)).map(nesting => nesting.text())
+}
+
+fn banned_inside(banned: Str, list: Str) -> List<Text> {
+  nested_bans(parse_banned_list(banned), parse_spelling_list(list)).map(nesting => nesting.text())
+}
+
+expect nested("cat, dog, level, a-c-t").is_empty()
+
+expect nested("cat, scatter, rat, star")
+  == ["CAT lies inside SCATTER", "RAT lies inside STAR, backwards"]
+
+expect nested("was, saw") == ["WAS lies inside SAW, backwards", "SAW lies inside WAS, backwards"]
+expect nested("its, it's") == ["ITS lies inside IT'S", "IT'S lies inside ITS"]
+
+expect banned_inside("hello", "hell").is_empty()
+
+expect banned_inside("hell, dog, nip", "shell, dog, spin")
+  == ["HELL lies inside SHELL", "DOG lies inside DOG", "NIP lies inside SPIN, backwards"]
