@@ -1,0 +1,86 @@
+// A rectangle of letters, and the lines along which it can be read.
+
+pub const blank: Char = ' '
+
+// y grows downwards. A direction and its opposite share an axis.
+pub table Direction | dx: Int | dy: Int | axis: Size {
+  right             | 1       | 0       | 0
+  down              | 0       | 1       | 1
+  down_right        | 1       | 1       | 2
+  up_right          | 1       | -1      | 3
+  left              | -1      | 0       | 0
+  up                | 0       | -1      | 1
+  up_left           | -1      | -1      | 2
+  down_left         | -1      | 1       | 3
+}
+
+pub data Square { x: Int, y: Int }
+
+pub fn Square.step(self, direction: Direction, count: Int) -> Square {
+  Square { x: @x + direction.dx * count, y: @y + direction.dy * count }
+}
+
+// Where a word starts, and which way it runs.
+pub data Spot { start: Square, direction: Direction }
+
+pub fn Spot.square(self, offset: Int) -> Square { @start.step(@direction, offset) }
+
+// Whether a word of this length has the same two ends at both spots, in either order.
+pub fn Spot.is_same_line(self, other: Spot, length: Int) -> Bool {
+  end = @square(length - 1)
+  other_end = other.square(length - 1)
+  (@start == other.start and end == other_end) or (@start == other_end and end == other.start)
+}
+
+pub type Side = Int where it >= 1, "must be at least 1"
+pub data Shape { width: Side, height: Side }
+
+pub fn Shape.area(self) -> Int { @width * @height }
+
+pub fn Shape.has(self, square: Square) -> Bool {
+  0 <= square.x < @width and 0 <= square.y < @height
+}
+
+// Squares are numbered in reading order.
+pub fn Shape.index(self, square: Square) -> Int { square.y * @width + square.x }
+
+pub fn Shape.square(self, index: Int) -> Square { Square { x: index % @width, y: index / @width } }
+
+pub data Grid { shape: Shape, letters: List<Char> }
+
+pub fn Grid.new(shape: Shape) -> Grid { Grid { shape, letters: List.filled(shape.area(), blank) } }
+
+// Everything beyond the edges is blank.
+pub fn Grid.at(self, square: Square) -> Char {
+  if @shape.has(square) { @letters[@shape.index(square)] } else { blank }
+}
+
+pub fn Grid.set(edit self, square: Square, letter: Char) {
+  require @shape.has(square)
+
+  @letters[@shape.index(square)] = letter
+}
+
+pub fn Grid.shows(self, word: [Char], spot: Spot) -> Bool {
+  claim result == reads(self, word, spot.start.x, spot.start.y, spot.direction)
+
+  for offset, letter in word {
+    square = spot.square(offset)
+    if not @shape.has(square) or @at(square) != letter { return false }
+  }
+
+  true
+}
+
+// What it means for a word to read from column x of row y.
+pub spec fn reads(grid: Grid, word: [Char], x: Int, y: Int, direction: Direction) -> Bool {
+  every i in 0..word.size {
+    holds(grid, x + direction.dx * i, y + direction.dy * i, word[i])
+  }
+}
+
+pub spec fn holds(grid: Grid, x: Int, y: Int, letter: Char) -> Bool {
+  0 <= x < grid.shape.width
+    and 0 <= y < grid.shape.height
+    and grid.letters.get(y * grid.shape.width + x) == letter
+}

@@ -1,0 +1,120 @@
+// A finished puzzle, and the check that each one passes before anyone sees it. The check shares
+// nothing with the search but the grid, so the search is free to be clever.
+import ./grid { Direction, Grid, Spot, Square, holds, reads }
+import ./words { Letters, Word }
+
+// What the teacher asked for.
+pub data Request { words: List<Word>, directions: List<Direction>, banned: List<Word> }
+
+// `answers` has a spot for each of the request's words, in the same order.
+pub data Puzzle { grid: Grid, answers: List<Spot> }
+
+pub spec fn has_each_word_once(puzzle: Puzzle, request: Request) -> Bool {
+  puzzle.answers.size == request.words.size and every i, word in request.words {
+    request.directions.has(puzzle.answers[i].direction)
+      and reads_only_at(puzzle.grid, word.letters, puzzle.answers[i])
+  }
+}
+
+pub spec fn has_no_banned_word(puzzle: Puzzle, request: Request) -> Bool {
+  every word in request.banned { reads_nowhere(puzzle.grid, word.letters) }
+}
+
+spec fn reads_only_at(grid: Grid, word: [Char], answer: Spot) -> Bool {
+  reads(grid, word, answer.start.x, answer.start.y, answer.direction)
+    and every x: Int, y: Int, direction: Direction {
+      if reads(grid, word, x, y, direction) { has_same_ends(answer, word.size, x, y, direction) }
+    }
+}
+
+spec fn reads_nowhere(grid: Grid, word: [Char]) -> Bool {
+  every x: Int, y: Int, direction: Direction { not reads(grid, word, x, y, direction) }
+}
+
+// A palindrome also reads from its answer's far end, which is still one appearance.
+spec fn has_same_ends(answer: Spot, length: Int, x: Int, y: Int, direction: Direction) -> Bool {
+  first = (answer.start.x, answer.start.y)
+  last =
+    (first.0 + answer.direction.dx * (length - 1), first.1 + answer.direction.dy * (length - 1))
+  end = (x + direction.dx * (length - 1), y + direction.dy * (length - 1))
+  ((x, y) == first and end == last) or ((x, y) == last and end == first)
+}
+
+pub fn Puzzle.is_valid(self, request: Request) -> Bool {
+  claim if result {
+    has_each_word_once(self, request) and has_no_banned_word(self, request)
+  }
+
+  if @answers.size != request.words.size { return false }
+  for i, word in request.words {
+    answer = @answers[i]
+    if not request.directions.has(answer.direction) { return false }
+    if not @grid.shows(word.letters, answer) { return false }
+    if reads_elsewhere(@grid, word.letters, answer) { return false }
+  }
+
+  request.banned.all(word => not reads_elsewhere(@grid, word.letters, none))
+}
+
+// Whether the word reads anywhere but along its answer, if it has one.
+fn reads_elsewhere(grid: Grid, word: Letters, answer: Spot?) -> Bool {
+  claim if not result {
+    every x: Int, y: Int, direction: Direction { is_expected(grid, word, answer, x, y, direction) }
+  }
+
+  proof readings_start_inside(grid, word)
+  for row in 0..grid.shape.height {
+    invariant every x: Int, y: Int, direction: Direction {
+      if y < row { is_expected(grid, word, answer, x, y, direction) }
+    }
+
+    for column in 0..grid.shape.width {
+      invariant every x: Int, direction: Direction {
+        if x < column { is_expected(grid, word, answer, x, row, direction) }
+      }
+
+      if starts_stray(grid, word, answer, Square { x: column, y: row }) { return true }
+    }
+  }
+
+  false
+}
+
+fn starts_stray(grid: Grid, word: Letters, answer: Spot?, start: Square) -> Bool {
+  claim if not result {
+    every direction: Direction { is_expected(grid, word, answer, start.x, start.y, direction) }
+  }
+
+  if grid.at(start) != word[0] { return false }
+  for direction in Direction.all {
+    spot = Spot { start, direction }
+    if not grid.shows(word, spot) { continue }
+    if not (answer is some(own) and own.is_same_line(spot, word.size)) { return true }
+  }
+
+  false
+}
+
+proof fn readings_start_inside(grid: Grid, word: Letters) {
+  claim every x: Int, y: Int, direction: Direction {
+    if reads(grid, word, x, y, direction) {
+      0 <= x < grid.shape.width and 0 <= y < grid.shape.height
+    }
+  } by {
+    prove if reads(grid, word, x, y, direction) {
+      holds(grid, x + direction.dx * 0, y + direction.dy * 0, word[0])
+    }
+  }
+}
+
+spec fn is_expected(
+  grid: Grid,
+  word: [Char],
+  answer: Spot?,
+  x: Int,
+  y: Int,
+  direction: Direction,
+) -> Bool {
+  not reads(grid, word, x, y, direction)
+    or (answer is some(own) and has_same_ends(own, word.size, x, y, direction))
+}

@@ -1,0 +1,40 @@
+import ./samples { grid_of, request_for, spot }
+
+fn accepts(picture: Str, answers: [Spot], request: Request) -> Bool {
+  Puzzle { grid: grid_of(picture), answers }.is_valid(request)
+}
+
+test "a word has to be at its answer, in an allowed direction" {
+  expect accepts("CAT/XXX", [spot(0, 0, :right)], request_for("cat"))
+  expect not accepts("CAT/XXX", [spot(0, 1, :right)], request_for("cat"))
+  expect not accepts("CAT/XXX", [], request_for("cat"))
+  expect not accepts("CAT/XXX", [spot(0, 0, :right)], request_for("cat", directions: [:down]))
+}
+
+test "a word doesn't wrap around an edge" {
+  expect not accepts("XCA/TXX", [spot(1, 0, :right)], request_for("cat"))
+}
+
+test "a second appearance counts, even in a direction that isn't allowed" {
+  request = request_for("cat", directions: [:right])
+  expect not accepts(
+    each("CAT/TAC/XXX", "CAT/AXX/TXX", "CAT/XAX/CXX"),
+    [spot(0, 0, :right)],
+    request,
+  )
+}
+
+test "a palindrome or a single letter appears once" {
+  expect accepts("EYE/XXI", [spot(0, 0, :right), spot(2, 1, :up)], request_for("eye, i"))
+  expect not accepts("EYEYE", [spot(0, 0, :right)], request_for("eye"))
+}
+
+test "a banned word is seen in all eight directions" {
+  picture = "ABC/DOE/FGH"
+  expect accepts(picture, [], request_for("", banned: "ah, cd"))
+  expect not accepts(
+    picture,
+    [],
+    request_for("", banned: each("oa", "ob", "oc", "od", "oe", "of", "og", "oh")),
+  )
+}
