@@ -14,6 +14,13 @@ pub table Direction | dx: Int | dy: Int | axis: Size {
   down_left         | -1      | 1       | 3
 }
 
+pub fn Direction.opposite(self) -> Direction {
+  claim result.dx == -@dx and result.dy == -@dy
+
+  Direction.all.first_where(other => other != self and other.axis == @axis)
+    else panic("an axis has two directions")
+}
+
 pub data Square { x: Int, y: Int }
 
 pub fn Square.step(self, direction: Direction, count: Int) -> Square {
@@ -24,6 +31,11 @@ pub fn Square.step(self, direction: Direction, count: Int) -> Square {
 pub data Spot { start: Square, direction: Direction }
 
 pub fn Spot.square(self, offset: Int) -> Square { @start.step(@direction, offset) }
+
+// The spot that covers the same squares from the other end.
+pub fn Spot.reversed(self, length: Int) -> Spot {
+  Spot { start: @square(length - 1), direction: @direction.opposite() }
+}
 
 // Whether a word of this length has the same two ends at both spots, in either order.
 pub fn Spot.is_same_line(self, other: Spot, length: Int) -> Bool {
