@@ -6,6 +6,8 @@ import ./words { Letters, Word }
 // What the teacher asked for.
 pub data Request { words: List<Word>, directions: List<Direction>, banned: List<Word> }
 
+pub fn Request.letter_count(self) -> Int { @words.sum(word => word.letters.size) }
+
 // `answers` has a spot for each of the request's words, in the same order.
 pub data Puzzle { grid: Grid, answers: List<Spot> }
 

@@ -1,0 +1,131 @@
+// Packs the words by simulated annealing. Each round lifts a few words and puts them back where
+// they cross the most. A round that loses crossings is sometimes kept, and less often as time goes
+// on, so that the search can leave an arrangement that no small change improves.
+import random { Rng }
+import ./board { Board }
+import ./grid { Spot, Square }
+
+// A round takes longer as the list grows, so the rounds are this effort divided by its letters.
+pub const usual_effort = 6_000_000
+const max_rounds_per_word = 3_000
+const max_lifted = 4
+const max_retried = 2
+const stray_chance = 0.1
+const first_temperature = 0.45
+const last_temperature = 0.15
+
+data Score { missing_words: Int, crossings: Int }
+
+fn score_of(board: Board) -> Score {
+  Score { missing_words: board.spots.count(spot => spot is none), crossings: board.crossings }
+}
+
+fn Score.beats(self, other: Score) -> Bool {
+  (-@missing_words, @crossings) > (-other.missing_words, other.crossings)
+}
+
+// No number of crossings makes up for losing a word.
+fn Score.may_follow(self, current: Score, temperature: F64, edit rng: Rng) -> Bool {
+  if @missing_words != current.missing_words { return @missing_words < current.missing_words }
+  @crossings >= current.crossings
+    or rng.chance((F64(@crossings - current.crossings) / temperature).exp())
+}
+
+// Leaves the best arrangement that was found on the board, which may lack some of the words.
+pub fn pack(edit board: Board, effort: Int, edit rng: Rng) {
+  for word in board.missing_words().sorted_by(word => -board.letters(word).size) {
+    place_well(edit board, word, edit rng)
+  }
+
+  rounds = min(effort / board.request.letter_count(), max_rounds_per_word * board.spots.size)
+  var current = score_of(board), best = current, best_spots = board.spots
+  for round in 0..rounds {
+    earlier = copy board.spots
+    rearrange(edit board, edit rng)
+    score = score_of(board)
+    temperature =
+      first_temperature + (last_temperature - first_temperature) * F64(round) / F64(rounds)
+    if not score.may_follow(current, temperature, edit rng) {
+      board.restore(earlier)
+      continue
+    }
+
+    current = score
+    if score.beats(best) {
+      best = score
+      best_spots = board.spots
+    }
+  }
+
+  board.restore(best_spots)
+}
+
+fn rearrange(edit board: Board, edit rng: Rng) {
+  var words = rng.sample(board.missing_words(), max_retried)
+  for _ in 0..=rng.below(max_lifted) { words.push_unique(rng.below(board.spots.size)) }
+  board.lift(words)
+  rng.shuffle(edit words)
+
+  // Always taking the best crossing would never reach some arrangements that a tight grid needs.
+  if rng.chance(stray_chance) { place_anywhere(edit board, words[0], edit rng) }
+  for word in words { place_well(edit board, word, edit rng) }
+}
+
+// Places a word that's missing where it crosses the most, or failing that, wherever it fits.
+fn place_well(edit board: Board, word: Size, edit rng: Rng) {
+  if board.spots[word] is not none { return }
+
+  var candidates = List<Candidate>()
+  for other, answer in board.spots {
+    some(spot) = answer else continue
+    for offset, letter in board.letters(other) {
+      for own_offset, own_letter in board.letters(word) {
+        if own_letter == letter {
+          add_candidates(board, word, own_offset, spot.square(offset), edit candidates)
+        }
+      }
+    }
+  }
+
+  place_at_best(edit board, word, candidates, edit rng)
+  place_anywhere(edit board, word, edit rng)
+}
+
+data Candidate { spot: Spot, gain: Size }
+
+// Adds each spot with room for the word that puts the letter at `offset` on the square.
+fn add_candidates(
+  board: Board,
+  word: Size,
+  offset: Int,
+  square: Square,
+  edit candidates: List<Candidate>,
+) {
+  for direction in board.request.directions {
+    spot = Spot { start: square.step(direction, -offset), direction }
+    if board.gain(word, spot) is some(gain) { candidates.push(Candidate { spot, gain }) }
+  }
+}
+
+fn place_at_best(edit board: Board, word: Size, take candidates: List<Candidate>, edit rng: Rng) {
+  rng.shuffle(edit candidates)  // This breaks ties.
+  while candidates.find_max_by(candidate => candidate.gain) is some(best) {
+    if board.try_place(word, candidates.swap_remove(best).spot) { return }
+  }
+}
+
+// Tries every spot for a word that's missing, starting from a random one.
+fn place_anywhere(edit board: Board, word: Size, edit rng: Rng) {
+  if board.spots[word] is not none { return }
+
+  shape = board.grid.shape
+  first = rng.below(shape.area())
+  directions = rng.sample(board.request.directions, board.request.directions.size)
+  for count in 0..shape.area() {
+    start = shape.square((first + count) % shape.area())
+    for direction in directions {
+      spot = Spot { start, direction }
+      if board.gain(word, spot) is not none and board.try_place(word, spot) { return }
+    }
+  }
+}
