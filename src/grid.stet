@@ -73,6 +73,16 @@ pub fn Grid.set(edit self, square: Square, letter: Char) {
   @letters[@shape.index(square)] = letter
 }
 
+// Returns the blank squares, in reading order.
+pub fn Grid.gaps(self) -> List<Square> {
+  var gaps = List<Square>()
+  for index, letter in @letters {
+    if letter == blank { gaps.push(@shape.square(index)) }
+  }
+
+  gaps
+}
+
 pub fn Grid.shows(self, word: [Char], spot: Spot) -> Bool {
   claim result == reads(self, word, spot.start.x, spot.start.y, spot.direction)
 
