@@ -49,6 +49,18 @@ pub data Shape { width: Side, height: Side }
 
 pub fn Shape.area(self) -> Int { @width * @height }
 
+pub fn Shape.text(self) -> Text { "{@width}x{@height}" }
+
+pub fn Shape.longest_line(self, direction: Direction) -> Int {
+  if direction.dy == 0 {
+    @width
+  } else if direction.dx == 0 {
+    @height
+  } else {
+    min(@width, @height)
+  }
+}
+
 pub fn Shape.has(self, square: Square) -> Bool {
   0 <= square.x < @width and 0 <= square.y < @height
 }

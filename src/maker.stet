@@ -1,0 +1,126 @@
+// Makes a puzzle from a request, or says what stands in the way.
+import random { Rng }
+import ./board { Board }
+import ./conflicts { Nesting }
+import ./filler
+import ./grid { Shape }
+import ./packing
+import ./puzzle { Puzzle, Request, has_each_word_once, has_no_banned_word }
+import ./watchlist { Watchlist }
+import ./words { Word }
+
+pub type Problem =
+  | nested_word(Nesting)
+  | nested_ban(Nesting)
+  | too_long(Word, Shape)
+  | crowded_out(Word, Shape)
+  | unfillable
+
+pub data Impossible { problems: List<Problem> }
+
+pub fn Problem.text(self) -> Text {
+  match self {
+    :nested_word(nesting) => nesting.text()
+    :nested_ban(nesting) => "the banned word {nesting.text()}"
+    :too_long(word, shape) => "{word.spelling} won't fit: it's too long for the {shape.text()} grid"
+    :crowded_out(word, shape) =>
+      "{word.spelling} won't fit: no room was found for it in the {shape.text()} grid"
+    :unfillable => "no way was found to fill the gaps without spelling a listed or banned word"
+  }
+}
+
+// With no shape, this chooses a square that suits the words. A seed always gives the same puzzle.
+pub fn make(
+  request: Request,
+  shape: Shape?,
+  seed: Int,
+  effort: Int = packing.usual_effort,
+) -> Puzzle {
+  require request.words.size > 0 and request.directions.size > 0
+  claim if succeeds {
+    has_each_word_once(result, request) and has_no_banned_word(result, request)
+  }
+
+  problems = evident_problems(request, shape)
+  if not problems.is_empty() { fail Impossible { problems } }
+
+  watchlist = Watchlist(request)
+  var rng = random.new(seed)
+  puzzle = match shape {
+    some(chosen) => make_in(chosen, request, watchlist, effort, edit rng)
+    none => make_in_any_square(request, watchlist, effort, edit rng)
+  }
+
+  if not puzzle.is_valid(request) { panic("the search made a puzzle that breaks the rules") }
+  puzzle
+}
+
+fn evident_problems(request: Request, shape: Shape?) -> List<Problem> {
+  var problems = List<Problem>()
+  for nesting in conflicts.nested_words(request.words) { problems.push(:nested_word(nesting)) }
+  for nesting in conflicts.nested_bans(request.banned, request.words) {
+    problems.push(:nested_ban(nesting))
+  }
+
+  if shape is some(chosen) {
+    for word in request.words {
+      if request.directions.all(direction => word.letters.size > chosen.longest_line(direction)) {
+        problems.push(:too_long(word, chosen))
+      }
+    }
+  }
+
+  problems
+}
+
+// Words that have no conflicts fit in a large enough square, since they needn't touch.
+fn make_in_any_square(
+  request: Request,
+  watchlist: Watchlist,
+  effort: Int,
+  edit rng: Rng,
+) -> Puzzle {
+  var side = first_side(request)
+  loop {
+    return make_in(
+      Shape { width: side, height: side },
+      request,
+      watchlist,
+      effort,
+      edit rng,
+    ) catch e {
+      if not e.problems.all(problem => problem is :crowded_out(_, _)) { fail e }
+      side += side.ceil_div(10)
+      continue
+    }
+  }
+}
+
+// Five squares for every four letters leaves about half of the grid for filler once words cross.
+fn first_side(request: Request) -> Int {
+  var side = 1
+  for word in request.words { side = max(side, word.letters.size) }
+  area = request.letter_count() * 5 / 4
+  while side * side < area { side += 1 }
+  side
+}
+
+fn make_in(
+  shape: Shape,
+  request: Request,
+  watchlist: Watchlist,
+  effort: Int,
+  edit rng: Rng,
+) -> Puzzle {
+  var board = Board(request, watchlist, shape)
+  packing.pack(edit board, effort, edit rng)
+  problems = board.missing_words().map(word => Problem.crowded_out(request.words[word], shape))
+  if not problems.is_empty() { fail Impossible { problems } }
+
+  var grid = board.grid
+  if not filler.fill_with_letters(edit grid, request, watchlist, edit rng) {
+    fail Impossible { problems: [:unfillable] }
+  }
+
+  Puzzle { grid, answers: board.spots.map(spot => spot else panic("no word is missing")) }
+}
