@@ -1,0 +1,60 @@
+// The command line. The comments in Options are its --help.
+import cli
+import ./grid { Direction, Shape, Side }
+
+// Makes a word search from a spelling list, and prints it.
+pub data Options {
+  words: cli.File?,  // the list, one word to a line or with commas (default: standard input)
+  // any of right, down, left, up, down-right, up-right, down-left and up-left, with commas, or all
+  directions: Directions = Directions { allowed: [:right, :down, :down_right] },
+  banned: List<cli.File>,  // a list of words that must not read in any direction
+  size: GridSize?,  // such as 15, or 15x10 for 15 across and 10 down (default: to suit the words)
+  seed: Int = 1,  // another number gives another puzzle from the same words
+}
+
+pub Options is cli.Cli {
+  words as "WORDS",
+  directions as "-d --directions LIST",
+  banned as "-b --banned FILE",
+  size as "-s --size SIZE"
+}
+
+pub data Directions { allowed: List<Direction> }
+
+pub Directions is Shown {
+  fn text(self) -> Text {
+    @allowed.map(direction => direction.name.replace("_", "-")).join(",")
+  }
+}
+
+pub Directions is FromText {
+  misfit = "must be all, or a list such as right,down,up-left"
+
+  fn read(text: Str) -> Directions? {
+    names = text.lower_ascii().replace("-", "_")
+    if names == "all" { return Directions { allowed: Direction.all } }
+
+    var allowed = List<Direction>()
+    for name in names.split(',') { allowed.push_unique(try Direction.from_name(name.trim())) }
+    Directions { allowed }
+  }
+}
+
+pub data GridSize { shape: Shape }
+
+pub GridSize is Shown {
+  fn text(self) -> Text { @shape.text() }
+}
+
+pub GridSize is FromText {
+  misfit = "must be a size such as 15 or 15x10"
+
+  fn read(text: Str) -> GridSize? {
+    lowered = text.lower_ascii()
+    (across, down) = lowered.cut('x')
+    width = try Side.of(try across.to_int())
+    height = try Side.of(try (down else across).to_int())
+    _ = try Size.of(try width.checked_mul(height))  // The squares have to be countable.
+    GridSize { shape: Shape { width, height } }
+  }
+}
