@@ -39,6 +39,7 @@ fn run(options: Options) {
   }
 
   io.write_stdout(printout.text(puzzle, request)) catch e { fail lost_output(e) }
+  io.print_error(printout.summary(puzzle, request))
 }
 
 fn main() -> u8 {

@@ -63,3 +63,11 @@ test "a seed repeats its puzzle, and another gives a new one" with scenarios {
     expect run_command("words --seed 7") != run_command("words --seed 8")
   })
 }
+
+test "the crossings are counted on standard error" with scenarios {
+  with_tool(() => {
+    expect run_command("-s 3 -d right,down", input: "cat, toe").stderr
+      == "2 words with 1 crossing, 3x3\n"
+    expect run_command("-s 5x1", input: "cat, toe").stderr == "2 words with 0 crossings, 5x1\n"
+  })
+}

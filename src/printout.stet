@@ -16,6 +16,13 @@ pub fn text(puzzle: Puzzle, request: Request) -> Text {
   lines.join("\n") + "\n"
 }
 
+// For the teacher, who may want to try other seeds.
+pub fn summary(puzzle: Puzzle, request: Request) -> Text {
+  words = request.words.size.with_noun("word", "words")
+  crossings = puzzle.crossings(request).with_noun("crossing", "crossings")
+  "{words} with {crossings}, {puzzle.grid.shape.text()}"
+}
+
 fn in_columns(entries: [Text], line_width: Int) -> List<Text> {
   column_width = (entries.map(entry => unicode.display_width(entry)).max() else 0) + 2
   entries.chunks(max(1, line_width / column_width))

@@ -11,6 +11,18 @@ pub fn Request.letter_count(self) -> Int { @words.sum(word => word.letters.size)
 // `answers` has a spot for each of the request's words, in the same order.
 pub data Puzzle { grid: Grid, answers: List<Spot> }
 
+// Counts the squares where words on different axes meet.
+pub fn Puzzle.crossings(self, request: Request) -> Int {
+  var axes = Map<Square, List<Size>>()
+  for i, answer in @answers {
+    for offset in 0..request.words[i].letters.size {
+      _ = axes.get_or_insert(answer.square(offset), []).push_unique(answer.direction.axis)
+    }
+  }
+
+  axes.count((_, through) => through.size > 1)
+}
+
 pub spec fn has_each_word_once(puzzle: Puzzle, request: Request) -> Bool {
   puzzle.answers.size == request.words.size and every i, word in request.words {
     request.directions.has(puzzle.answers[i].direction)
