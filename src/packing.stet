@@ -8,11 +8,11 @@ import ./grid { Spot, Square }
 // A round takes longer as the list grows, so the rounds are this effort divided by its letters.
 pub const usual_effort = 6_000_000
 const max_rounds_per_word = 3_000
-const max_lifted = 4
+const max_lifted = 7
 const max_retried = 2
 const stray_chance = 0.1
-const first_temperature = 0.45
-const last_temperature = 0.15
+const first_temperature = 1.3
+const last_temperature = 0.3
 
 data Score { missing_words: Int, crossings: Int }
 
