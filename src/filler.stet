@@ -1,4 +1,4 @@
-// Fills the squares that the words leave empty, without spelling a listed or a banned word.
+// Fills the squares that no word or decoy covers, without spelling a listed or a banned word.
 import random { Rng }
 import ./grid { Direction, Grid, Square, blank }
 import ./puzzle { Request }

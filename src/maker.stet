@@ -2,6 +2,7 @@
 import random { Rng }
 import ./board { Board }
 import ./conflicts { Nesting }
+import ./decoys
 import ./filler
 import ./grid { Shape }
 import ./packing
@@ -118,6 +119,7 @@ fn make_in(
   if not problems.is_empty() { fail Impossible { problems } }
 
   var grid = board.grid
+  _ = decoys.plant(edit grid, request, watchlist, edit rng)
   if not filler.fill_with_letters(edit grid, request, watchlist, edit rng) {
     fail Impossible { problems: [:unfillable] }
   }
