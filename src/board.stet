@@ -2,7 +2,7 @@
 // at its own spot, and no banned word reads at all.
 import ./grid { Grid, Shape, Spot, Square, blank }
 import ./puzzle { Request }
-import ./watchlist { Reading, Watchlist }
+import ./watchlist { Entry, Reading, Watchlist }
 
 // How many words pass through a square along each axis.
 type Traffic = [u32; 4]
@@ -104,6 +104,29 @@ pub fn Board.restore(edit self, earlier: [Spot?]) {
   for word, spot in earlier {
     if @spots[word] is none and spot is some(old_spot) { @put(word, old_spot) }
   }
+}
+
+// What would happen if the message were written in the first gaps.
+pub data MessageFit {
+  lacking_squares: Int,
+  clashes: List<Entry>,  // The words that it would spell, once for each of its letters in them.
+  longest_run: Int,      // The most of its letters that would stand side by side.
+}
+
+// The board is left as it was.
+pub fn Board.try_message(edit self) -> MessageFit {
+  message = @request.message_letters()
+  squares = @grid.write_in_gaps(message)
+  var fit = MessageFit { lacking_squares: message.size - squares.size, clashes: [], longest_run: 0 }
+  var run = 0
+  for i, square in squares {
+    for reading in @watchlist.readings_through(@grid, square) { fit.clashes.push(reading.entry) }
+    run = if i > 0 and square == squares[i - 1].step(:right, 1) { run + 1 } else { 1 }
+    fit.longest_run = max(fit.longest_run, run)
+  }
+
+  for square in squares { @grid.set(square, blank) }
+  fit
 }
 
 fn Board.is_answer(self, reading: Reading) -> Bool {

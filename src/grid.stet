@@ -85,14 +85,22 @@ pub fn Grid.set(edit self, square: Square, letter: Char) {
   @letters[@shape.index(square)] = letter
 }
 
-// Returns the blank squares, in reading order.
-pub fn Grid.gaps(self) -> List<Square> {
+// Returns the blank squares in reading order, or as many of the first as are asked for.
+pub fn Grid.gaps(self, limit: Int = Int.max_value()) -> List<Square> {
   var gaps = List<Square>()
   for index, letter in @letters {
+    if gaps.size == limit { break }
     if letter == blank { gaps.push(@shape.square(index)) }
   }
 
   gaps
+}
+
+// Writes as many of the letters as there are gaps for, and returns the squares that they took.
+pub fn Grid.write_in_gaps(edit self, letters: [Char]) -> List<Square> {
+  squares = @gaps(letters.size)
+  for i, square in squares { @set(square, letters[i]) }
+  squares
 }
 
 pub fn Grid.shows(self, word: [Char], spot: Spot) -> Bool {

@@ -29,7 +29,11 @@ fn read_request(options: Options) -> Request {
   listed = read_list(options.words?.path(), words.parse_spelling_list)
   if listed.is_empty() { fail bad_input("the spelling list has no words") }
   banned = options.banned.flat_map(file => read_list(file.path(), words.parse_banned_list))
-  Request { words: listed, directions: options.directions.allowed, banned }
+  message = words.parse_message(options.message) catch _ {
+    fail bad_input("the message has to be spelled in letters, with no digits")
+  }
+
+  Request { words: listed, directions: options.directions.allowed, banned, message }
 }
 
 fn run(options: Options) {

@@ -71,3 +71,11 @@ test "the crossings are counted on standard error" with scenarios {
     expect run_command("-s 5x1", input: "cat, toe").stderr == "2 words with 0 crossings, 5x1\n"
   })
 }
+
+test "a message is hidden, or refused if it has digits" with scenarios {
+  with_tool(() => {
+    expect run_command("-s 3x2 -d right -m Yay!", input: "cat").stdout.contains("Y A Y\n")
+    expect run_command("words -m 'Room 12'")
+      == refused(2, ["the message has to be spelled in letters, with no digits"])
+  })
+}

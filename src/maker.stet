@@ -10,11 +10,15 @@ import ./puzzle { Puzzle, Request, has_each_word_once, has_no_banned_word }
 import ./watchlist { Watchlist }
 import ./words { Word }
 
+const max_retries = 2
+
 pub type Problem =
   | nested_word(Nesting)
   | nested_ban(Nesting)
   | too_long(Word, Shape)
   | crowded_out(Word, Shape)
+  | message_too_long(lacking_squares: Int, Shape)
+  | message_spells(Word)
   | unfillable
 
 pub data Impossible { problems: List<Problem> }
@@ -26,6 +30,9 @@ pub fn Problem.text(self) -> Text {
     :too_long(word, shape) => "{word.spelling} won't fit: it's too long for the {shape.text()} grid"
     :crowded_out(word, shape) =>
       "{word.spelling} won't fit: no room was found for it in the {shape.text()} grid"
+    :message_too_long(lacking_squares, shape) => "the message won't fit: the {shape.text()} grid is {lacking_squares.with_noun("square", "squares")} short"
+    :message_spells(word) =>
+      "the message spells {word.spelling} in every arrangement that was tried"
     :unfillable => "no way was found to fill the gaps without spelling a listed or banned word"
   }
 }
@@ -74,23 +81,23 @@ fn evident_problems(request: Request, shape: Shape?) -> List<Problem> {
   problems
 }
 
-// Words that have no conflicts fit in a large enough square, since they needn't touch.
+// Words that have no conflicts fit in a large enough square, since they needn't touch. But a clash
+// with the message may be there at any size, so that gets only a few more tries.
 fn make_in_any_square(
   request: Request,
   watchlist: Watchlist,
   effort: Int,
   edit rng: Rng,
 ) -> Puzzle {
-  var side = first_side(request)
+  var side = first_side(request), retries_left = max_retries
   loop {
-    return make_in(
-      Shape { width: side, height: side },
-      request,
-      watchlist,
-      effort,
-      edit rng,
-    ) catch e {
-      if not e.problems.all(problem => problem is :crowded_out(_, _)) { fail e }
+    shape = Shape { width: side, height: side }
+    return make_in(shape, request, watchlist, effort, edit rng) catch e {
+      if not e.problems.all(problem => problem is :crowded_out(_, _) | :message_too_long(_, _)) {
+        if retries_left == 0 { fail e }
+        retries_left -= 1
+      }
+
       side += side.ceil_div(10)
       continue
     }
@@ -101,7 +108,7 @@ fn make_in_any_square(
 fn first_side(request: Request) -> Int {
   var side = 1
   for word in request.words { side = max(side, word.letters.size) }
-  area = request.letter_count() * 5 / 4
+  area = request.letter_count() * 5 / 4 + request.message_letters().size
   while side * side < area { side += 1 }
   side
 }
@@ -115,14 +122,33 @@ fn make_in(
 ) -> Puzzle {
   var board = Board(request, watchlist, shape)
   packing.pack(edit board, effort, edit rng)
-  problems = board.missing_words().map(word => Problem.crowded_out(request.words[word], shape))
+  problems = remaining_problems(edit board)
   if not problems.is_empty() { fail Impossible { problems } }
 
   var grid = board.grid
+  _ = grid.write_in_gaps(request.message_letters())
   _ = decoys.plant(edit grid, request, watchlist, edit rng)
   if not filler.fill_with_letters(edit grid, request, watchlist, edit rng) {
     fail Impossible { problems: [:unfillable] }
   }
 
   Puzzle { grid, answers: board.spots.map(spot => spot else panic("no word is missing")) }
+}
+
+fn remaining_problems(edit board: Board) -> List<Problem> {
+  shape = board.grid.shape
+  var problems =
+    board.missing_words().map(word => Problem.crowded_out(board.request.words[word], shape))
+  if not problems.is_empty() { return problems }
+
+  fit = board.try_message()
+  if fit.lacking_squares > 0 { return [:message_too_long(fit.lacking_squares, shape)] }
+  for entry in fit.clashes {
+    _ = problems.push_unique(:message_spells(match entry {
+      :listed(word) => board.request.words[word]
+      :banned(word) => board.request.banned[word]
+    }))
+  }
+
+  problems
 }

@@ -1,5 +1,5 @@
 import ./grid { Direction }
-import ./samples { request_for }
+import ./samples { grid_of, request_for }
 
 const slight_effort = 500
 
@@ -37,6 +37,51 @@ test "the square grows until the words fit" {
   expect make(crowded, none, 1).grid.shape == Shape { width: 6, height: 6 }
 }
 
+test "the message takes the squares that the words leave" {
+  puzzle = make(
+    request_for("cat, toe", directions: [:right, :down], message: "Good!"),
+    Shape { width: 3, height: 3 },
+    1,
+  )
+  expect puzzle.grid == grid_of("CAT/GOO/ODE") or puzzle.grid == grid_of("CGO/AOD/TOE")
+}
+
+test "a message that can't be hidden is reported" {
+  expect problems_with(request_for("cat", message: "hello"), 3, 2)
+    == ["the message won't fit: the 3x2 grid is 2 squares short"]
+  expect make(request_for("cat", banned: "z", message: "zoo"), none, 1) fails Impossible {
+    problems: [:message_spells(_)],
+  }
+
+  expect problems_with(request_for("i, cat", message: "hi"), 4, 4)
+    == ["the message spells I in every arrangement that was tried"]
+}
+
+test "words are moved to break up a message that holds a listed or a banned word" {
+  request = request_for(
+    "frog, pond, newt",
+    banned: "hell",
+    directions: [:right, :down],
+    message: "Hello, frog",
+  )
+  puzzle = make(request, Shape { width: 20, height: 20 }, each(1..4))
+  expect leftovers(puzzle, request).starts_with("HELLOFROG")
+  expect appearances(puzzle, request.words[0]) == 1 and appearances(puzzle, request.banned[0]) == 0
+}
+
+fn leftovers(puzzle: Puzzle, request: Request) -> Text {
+  var letters = puzzle.grid.letters
+  for i, answer in puzzle.answers {
+    for offset in 0..request.words[i].letters.size {
+      x = answer.start.x + answer.direction.dx * offset
+      y = answer.start.y + answer.direction.dy * offset
+      letters[y * puzzle.grid.shape.width + x] = '#'
+    }
+  }
+
+  Text.from_chars(letters.filter(letter => letter != '#'))
+}
+
 // With three letters, accidents are common.
 type Letter = a | b | c
 type Spelling = List<Letter> where 1 <= it.size <= 6
@@ -69,9 +114,11 @@ test "any list without conflicts gets a puzzle that keeps the rules" (
   banned: List<Spelling>,
   direction: Direction,
   more: List<Direction>,
+  message_size: u8,
   seed: Int,
 ) {
-  var request = request_for(list_of(listed), list_of(banned), [direction] + more)
+  message = "XYZ".repeat(9).first_bytes(Int(message_size) % 27)
+  var request = request_for(list_of(listed), list_of(banned), [direction] + more, message)
   while conflicts.nested_words(request.words).first() is some(nesting) {
     request.words.retain(word => word != nesting.inner)
   }
@@ -81,7 +128,7 @@ test "any list without conflicts gets a puzzle that keeps the rules" (
   }
 
   puzzle = make(request, none, seed, slight_effort)
-  expect puzzle.grid.gaps().is_empty()
+  expect puzzle.grid.gaps().is_empty() and leftovers(puzzle, request).starts_with(message)
   expect request.words.all(word => appearances(puzzle, word) == 1)
   expect request.banned.all(word => appearances(puzzle, word) == 0)
 }

@@ -8,6 +8,7 @@ pub data Options {
   // any of right, down, left, up, down-right, up-right, down-left and up-left, with commas, or all
   directions: Directions = Directions { allowed: [:right, :down, :down_right] },
   banned: List<cli.File>,  // a list of words that must not read in any direction
+  message: Text = "",  // for the leftover letters to spell, from the top left
   size: GridSize?,  // such as 15, or 15x10 for 15 across and 10 down (default: to suit the words)
   seed: Int = 1,  // another number gives another puzzle from the same words
 }
@@ -16,6 +17,7 @@ pub Options is cli.Cli {
   words as "WORDS",
   directions as "-d --directions LIST",
   banned as "-b --banned FILE",
+  message as "-m --message TEXT",
   size as "-s --size SIZE"
 }
 

@@ -11,24 +11,31 @@ const max_rounds_per_word = 3_000
 const max_lifted = 7
 const max_retried = 2
 const stray_chance = 0.1
+const interruption_chance = 0.1
 const first_temperature = 1.3
 const last_temperature = 0.3
 
-data Score { missing_words: Int, crossings: Int }
+// The faults are missing words, message letters with no square, and words that the message spells.
+// The merit is the crossings, less a fraction of one if the message can be read without solving.
+data Score { faults: (Int, Int, Int), merit: F64 }
 
-fn score_of(board: Board) -> Score {
-  Score { missing_words: board.spots.count(spot => spot is none), crossings: board.crossings }
+fn score_of(edit board: Board) -> Score {
+  fit = board.try_message()
+  exposure = F64(fit.longest_run) / F64(board.request.message_letters().size + 1)
+  Score {
+    faults: (board.spots.count(spot => spot is none), fit.lacking_squares, fit.clashes.size),
+    merit: F64(board.crossings) - exposure,
+  }
 }
 
 fn Score.beats(self, other: Score) -> Bool {
-  (-@missing_words, @crossings) > (-other.missing_words, other.crossings)
+  if @faults != other.faults { @faults < other.faults } else { @merit > other.merit }
 }
 
-// No number of crossings makes up for losing a word.
+// No number of crossings makes up for a fault.
 fn Score.may_follow(self, current: Score, temperature: F64, edit rng: Rng) -> Bool {
-  if @missing_words != current.missing_words { return @missing_words < current.missing_words }
-  @crossings >= current.crossings
-    or rng.chance((F64(@crossings - current.crossings) / temperature).exp())
+  if @faults != current.faults { return @faults < current.faults }
+  @merit >= current.merit or rng.chance(((@merit - current.merit) / temperature).exp())
 }
 
 // Leaves the best arrangement that was found on the board, which may lack some of the words.
@@ -37,12 +44,13 @@ pub fn pack(edit board: Board, effort: Int, edit rng: Rng) {
     place_well(edit board, word, edit rng)
   }
 
-  rounds = min(effort / board.request.letter_count(), max_rounds_per_word * board.spots.size)
-  var current = score_of(board), best = current, best_spots = board.spots
+  letter_count = board.request.letter_count() + board.request.message_letters().size
+  rounds = min(effort / letter_count, max_rounds_per_word * board.spots.size)
+  var current = score_of(edit board), best = current, best_spots = board.spots
   for round in 0..rounds {
     earlier = copy board.spots
     rearrange(edit board, edit rng)
-    score = score_of(board)
+    score = score_of(edit board)
     temperature =
       first_temperature + (last_temperature - first_temperature) * F64(round) / F64(rounds)
     if not score.may_follow(current, temperature, edit rng) {
@@ -68,6 +76,7 @@ fn rearrange(edit board: Board, edit rng: Rng) {
 
   // Always taking the best crossing would never reach some arrangements that a tight grid needs.
   if rng.chance(stray_chance) { place_anywhere(edit board, words[0], edit rng) }
+  if rng.chance(interruption_chance) { interrupt_message(edit board, words[0], edit rng) }
   for word in words { place_well(edit board, word, edit rng) }
 }
 
@@ -89,6 +98,19 @@ fn place_well(edit board: Board, word: Size, edit rng: Rng) {
 
   place_at_best(edit board, word, candidates, edit rng)
   place_anywhere(edit board, word, edit rng)
+}
+
+// Places a word that's missing across the message's squares, to break up what they spell.
+fn interrupt_message(edit board: Board, word: Size, edit rng: Rng) {
+  if board.spots[word] is not none { return }
+  square = rng.choice(board.grid.gaps(board.request.message_letters().size)) else return
+
+  var candidates = List<Candidate>()
+  for offset in 0..board.letters(word).size {
+    add_candidates(board, word, offset, square, edit candidates)
+  }
+
+  place_at_best(edit board, word, candidates, edit rng)
 }
 
 data Candidate { spot: Spot, gain: Size }

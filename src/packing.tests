@@ -7,20 +7,22 @@ fn packed(request: Request, width: Int, height: Int) -> Score {
   watchlist = Watchlist(request)
   var board = Board(request, watchlist, Shape { width, height }), rng = random.new(1)
   pack(edit board, usual_effort, edit rng)
-  score_of(board)
+  score_of(edit board)
 }
+
+fn faultless(crossings: Int) -> Score { Score { faults: (0, 0, 0), merit: F64(crossings) } }
 
 test "a word square is found, with every square a crossing" {
   expect packed(request_for("cow, are, bed, cab, ore, wed", directions: [:right, :down]), 3, 3)
-    == Score { missing_words: 0, crossings: 9 }
+    == faultless(9)
 }
 
 test "words with no letters in common are all placed" {
-  expect packed(request_for("abc, def, ghi"), 3, 3) == Score { missing_words: 0, crossings: 0 }
+  expect packed(request_for("abc, def, ghi"), 3, 3) == faultless(0)
 }
 
 test "as few words as possible are left out" {
-  expect packed(request_for("abc, def, ghi, toolong"), 3, 2).missing_words == 2
+  expect packed(request_for("abc, def, ghi, toolong"), 3, 2).faults == (2, 0, 0)
 }
 
 // Tries every spot for the words from `first` on, and counts crossings from their squares alone.
@@ -65,5 +67,5 @@ test "on a small grid it finds as many crossings as trying everything" {
   watchlist = Watchlist(request)
   var board = Board(request, watchlist, Shape { width: 4, height: 4 })
   crossings = most_crossings(edit board, 0) else panic("these words fit")
-  expect packed(request, 4, 4) == Score { missing_words: 0, crossings }
+  expect packed(request, 4, 4) == faultless(crossings)
 }

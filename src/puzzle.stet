@@ -1,12 +1,21 @@
 // A finished puzzle, and the check that each one passes before anyone sees it. The check shares
 // nothing with the search but the grid, so the search is free to be clever.
-import ./grid { Direction, Grid, Spot, Square, holds, reads }
+import ./grid { Direction, Grid, Spot, Square, blank, holds, reads }
 import ./words { Letters, Word }
 
 // What the teacher asked for.
-pub data Request { words: List<Word>, directions: List<Direction>, banned: List<Word> }
+pub data Request {
+  words: List<Word>,
+  directions: List<Direction>,
+  banned: List<Word>,
+  message: Word? = none,
+}
 
 pub fn Request.letter_count(self) -> Int { @words.sum(word => word.letters.size) }
+
+pub fn Request.message_letters(self) -> [Char] {
+  if @message is some(message) { message.letters } else { [] }
+}
 
 // `answers` has a spot for each of the request's words, in the same order.
 pub data Puzzle { grid: Grid, answers: List<Spot> }
@@ -21,6 +30,22 @@ pub fn Puzzle.crossings(self, request: Request) -> Int {
   }
 
   axes.count((_, through) => through.size > 1)
+}
+
+// Returns the first squares that no answer covers, one for each letter of the message.
+pub fn Puzzle.message_squares(self, request: Request) -> List<Square> {
+  var leftovers = @grid
+  for i, answer in @answers {
+    for offset in 0..request.words[i].letters.size { leftovers.set(answer.square(offset), blank) }
+  }
+
+  var squares = List<Square>()
+  for index, letter in leftovers.letters {
+    if squares.size == request.message_letters().size { break }
+    if letter != blank { squares.push(@grid.shape.square(index)) }
+  }
+
+  squares
 }
 
 pub spec fn has_each_word_once(puzzle: Puzzle, request: Request) -> Bool {
@@ -65,6 +90,10 @@ pub fn Puzzle.is_valid(self, request: Request) -> Bool {
     if not request.directions.has(answer.direction) { return false }
     if not @grid.shows(word.letters, answer) { return false }
     if reads_elsewhere(@grid, word.letters, answer) { return false }
+  }
+
+  if @message_squares(request).map(square => @grid.at(square)) != request.message_letters() {
+    return false
   }
 
   request.banned.all(word => not reads_elsewhere(@grid, word.letters, none))

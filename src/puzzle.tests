@@ -38,3 +38,13 @@ test "a banned word is seen in all eight directions" {
     request_for("", banned: each("oa", "ob", "oc", "od", "oe", "of", "og", "oh")),
   )
 }
+
+test "the leftover letters have to begin with the whole message" {
+  answers = [spot(1, 0, :down)]
+  expect accepts("HCE/YAX/XTX", answers, request_for("cat", message: "Hey!"))
+  expect not accepts(
+    "HCE/YAX/XTX",
+    answers,
+    request_for("cat", message: each("hce", "ey", "heyxxxx")),
+  )
+}

@@ -20,6 +20,14 @@ pub fn parse_banned_list(text: Str) -> List<Word> {
   parse_entries(unicode.split_where(text, c => c == ',' or c.is_space()))
 }
 
+// A message may have any punctuation, which stays out of the grid. A blank message is no message.
+pub fn parse_message(text: Str) -> Word? {
+  spelling = capitalize(text)
+  if spelling.is_empty() { return none }
+  parse(spelling, c => c == ' ' or unicode.is_punctuation_or_symbol(c))
+    else fail NotWords { entries: [text] }
+}
+
 fn parse_entries(entries: [Str]) -> List<Word> {
   var words = List<Word>(), seen = Set<Text>(), rejected = List<Text>()
   for entry in entries {

@@ -21,6 +21,12 @@ expect spellings(parse_banned_list("darn heck,\ngo-away")) == ["DARN", "HECK", "
 expect parse_spelling_list("1. cat, dog, --") fails NotWords { entries: ["1. cat", "--"] }
 expect parse_banned_list("darn;heck") fails NotWords { entries: ["darn;heck"] }
 
+expect parse_message("Well done, all!")
+  == Word { spelling: "WELL DONE, ALL!", letters: "WELLDONEALL".char_list() }
+
+expect parse_message(" ") is none
+expect parse_message(each("Room 12", "!")) fails NotWords { .. }
+
 test "any text gives words of letters, or names an entry" (text: Text) {
   words = parse_spelling_list(text) catch e {
     expect not e.entries.is_empty()
