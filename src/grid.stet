@@ -14,6 +14,8 @@ pub table Direction | dx: Int | dy: Int | axis: Size {
   down_left         | -1      | 1       | 3
 }
 
+pub fn Direction.label(self) -> Text { @name.replace("_", "-") }
+
 pub fn Direction.opposite(self) -> Direction {
   claim result.dx == -@dx and result.dy == -@dy
 

@@ -49,8 +49,9 @@ test "every word that lies inside another is named" with scenarios {
 
 test "the size and the directions are obeyed" with scenarios {
   with_tool(() => {
-    expect run_command("-s 3x1 -d left", input: "cat").stdout == "T A C\n\nCAT\n"
-    expect run_command("-s 1x3 -d down", input: "cat").stdout == "C\nA\nT\n\nCAT\n"
+    expect run_command("-s 3x1 -d left", input: "cat").stdout == "T A C\n\nCAT\n\nWords run left.\n"
+    expect run_command("-s 1x3 -d down", input: "cat").stdout
+      == "C\nA\nT\n\nCAT\n\nWords run down.\n"
     expect run_command("words -s 5")
       == refused(1, ["RABBIT won't fit: it's too long for the 5x5 grid"])
     expect run_command("words {each("-s 0", "-d sideways")}").exit_code == 2

@@ -24,9 +24,7 @@ pub Options is cli.Cli {
 pub data Directions { allowed: List<Direction> }
 
 pub Directions is Shown {
-  fn text(self) -> Text {
-    @allowed.map(direction => direction.name.replace("_", "-")).join(",")
-  }
+  fn text(self) -> Text { @allowed.map(direction => direction.label()).join(",") }
 }
 
 pub Directions is FromText {

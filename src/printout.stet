@@ -1,7 +1,10 @@
 // The puzzle as plain text, for a terminal or for pasting into a document.
 import unicode
+import ./grid { Direction }
 import ./puzzle { Puzzle, Request }
+import ./words { Word }
 
+pub const message_hint = "From the top left, the first leftover letters spell a message:"
 const min_line_width = 60
 
 pub fn text(puzzle: Puzzle, request: Request) -> Text {
@@ -13,7 +16,24 @@ pub fn text(puzzle: Puzzle, request: Request) -> Text {
 
   lines.push("")
   lines += in_columns(request.words.map(word => word.spelling), max(2 * width, min_line_width))
+  lines += ["", directions_hint(request.directions)]
+  if request.message is some(message) { lines += [message_hint, masked(message)] }
   lines.join("\n") + "\n"
+}
+
+pub fn directions_hint(directions: [Direction]) -> Text {
+  if Direction.all.all(direction => directions.has(direction)) {
+    return "Words run in any direction."
+  }
+
+  var labels = directions.map(direction => direction.label())
+  last = labels.pop() else panic("a puzzle has a direction")
+  if labels.is_empty() { "Words run {last}." } else { "Words run {labels.join(", ")} or {last}." }
+}
+
+// The blanks tell a pupil where the message ends and the decoys begin.
+pub fn masked(message: Word) -> Text {
+  message.spelling.char_list().map(c => if unicode.is_letter(c) { "_" } else { "{c}" }).join(" ")
 }
 
 // For the teacher, who may want to try other seeds.

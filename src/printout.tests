@@ -2,8 +2,21 @@ import ./samples { grid_of, request_for, spot }
 
 test "the grid comes first, and then the words as they're spelled" {
   puzzle = Puzzle { grid: grid_of("CAFÉ/ITSA"), answers: [spot(0, 0, :right), spot(0, 1, :right)] }
-  expect text(puzzle, request_for("café, it's")) == "C A F É\nI T S A\n\nCAFÉ  IT'S\n"
+  expect text(puzzle, request_for("café, it's", directions: [:right], message: "A!")) == """
+    C A F É
+    I T S A
+
+    CAFÉ  IT'S
+
+    Words run right.
+    From the top left, the first leftover letters spell a message:
+    _ !
+
+    """
 }
+
+expect directions_hint([:right, :down, :up_left]) == "Words run right, down or up-left."
+expect directions_hint(Direction.all) == "Words run in any direction."
 
 expect in_columns(["A", "BBB", "CC"], 10) == ["A    BBB", "CC"]
 expect in_columns(["LONGEST", "A"], 4) == ["LONGEST", "A"]
