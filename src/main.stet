@@ -3,6 +3,7 @@ import cli
 import io
 import ./maker
 import ./options { Options }
+import ./picture
 import ./printout
 import ./puzzle { Request }
 import ./words { Word }
@@ -36,12 +37,18 @@ fn read_request(options: Options) -> Request {
   Request { words: listed, directions: options.directions.allowed, banned, message }
 }
 
+fn save(path: Path, svg: Str) {
+  io.save_or_print(path, add => add(svg)) catch e { fail lost_output(e) }
+}
+
 fn run(options: Options) {
   request = read_request(options)
   puzzle = maker.make(request, options.size?.shape, options.seed) catch e {
     fail Refusal { exit_code: 1, reasons: e.problems.map(problem => problem.text()) }
   }
 
+  if options.sheet is some(file) { save(file.path(), picture.sheet(puzzle.grid, request)) }
+  if options.key is some(file) { save(file.path(), picture.key(puzzle, request)) }
   io.write_stdout(printout.text(puzzle, request)) catch e { fail lost_output(e) }
   io.print_error(printout.summary(puzzle, request))
 }

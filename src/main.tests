@@ -1,5 +1,5 @@
 // These tests run the real main on a simulated machine.
-import server/scenarios { CommandResult, run_command, write_file }
+import server/scenarios { CommandResult, read_file, run_command, write_file }
 
 fn with_tool(scene: fn()) {
   scenarios.run(main, autostart: false, files: [("words", "cat\ntiger\nrabbit\n")], scene)
@@ -78,5 +78,18 @@ test "a message is hidden, or refused if it has digits" with scenarios {
     expect run_command("-s 3x2 -d right -m Yay!", input: "cat").stdout.contains("Y A Y\n")
     expect run_command("words -m 'Room 12'")
       == refused(2, ["the message has to be spelled in letters, with no digits"])
+  })
+}
+
+test "the key and the sheet are saved, but not for a list that's refused" with scenarios {
+  with_tool(() => {
+    expect run_command("words -s 5 -k key.svg -o sheet.svg").exit_code == 1
+    expect read_file("key.svg") is none and read_file("sheet.svg") is none
+
+    expect run_command("words -k key.svg -o sheet.svg") == run_command("words")
+    expect read_file("key.svg")?.count("class=\"answer\"") == 3
+    expect read_file("sheet.svg")?.count("class=\"answer\"") == 0
+    expect run_command("words -k absent/key.svg")
+      == refused(3, ["\"absent/key.svg\": no such file or folder"])
   })
 }
