@@ -17,8 +17,35 @@ fn bad_input(reason: Str) -> Refusal { Refusal { exit_code: 2, reasons: [reason]
 
 fn lost_output(error: io.Error) -> Refusal { Refusal { exit_code: 3, reasons: ["{error}"] } }
 
-fn read_list(path: Path?, parse: fn(Str) -> List<Word> fails words.NotWords) -> List<Word> {
-  contents = io.reader_or_stdin(path).read_all() catch e { fail bad_input("{e}") }
+// Returns the files that saving the pictures would replace.
+fn replaced_files(options: Options) -> List<io.Stat> {
+  paths = [options.key?.path(), options.sheet?.path()].filter_map(path => path)
+  paths.filter_map(path => io.stat(path) catch e { fail lost_output(e) })
+}
+
+fn refuse_to_replace(input: io.Stat?, replaced: [io.Stat]) {
+  if input is some(file) and replaced.any(output => output.is_same_file(file)) {
+    fail bad_input("--key or --sheet would overwrite a word list")
+  }
+}
+
+fn read_input(path: Path?, replaced: [io.Stat]) -> List<u8> {
+  if path is some(named) {
+    refuse_to_replace(io.stat(named), replaced)
+    return io.reader(named).read_all()
+  }
+
+  redirected = io.open_stdin() else return io.read_stdin()
+  refuse_to_replace(redirected.stat(), replaced)
+  redirected.read_all()
+}
+
+fn read_list(
+  path: Path?,
+  replaced: [io.Stat],
+  parse: fn(Str) -> List<Word> fails words.NotWords,
+) -> List<Word> {
+  contents = read_input(path, replaced) catch io.Error(e) { fail bad_input("{e}") }
   text = contents.utf8() else fail bad_input("a list isn't plain text: save it as UTF-8")
   parse(text.trim_prefix(byte_order_mark)) catch e {
     reasons = e.entries.map(entry => "\"{entry}\" isn't a word that can be spelled in letters")
@@ -27,9 +54,11 @@ fn read_list(path: Path?, parse: fn(Str) -> List<Word> fails words.NotWords) -> 
 }
 
 fn read_request(options: Options) -> Request {
-  listed = read_list(options.words?.path(), words.parse_spelling_list)
+  replaced = replaced_files(options)
+  listed = read_list(options.words?.path(), replaced, words.parse_spelling_list)
   if listed.is_empty() { fail bad_input("the spelling list has no words") }
-  banned = options.banned.flat_map(file => read_list(file.path(), words.parse_banned_list))
+  banned =
+    options.banned.flat_map(file => read_list(file.path(), replaced, words.parse_banned_list))
   message = words.parse_message(options.message) catch _ {
     fail bad_input("the message has to be spelled in letters, with no digits")
   }
@@ -48,7 +77,16 @@ fn run(options: Options) {
   }
 
   if options.sheet is some(file) { save(file.path(), picture.sheet(puzzle.grid, request)) }
-  if options.key is some(file) { save(file.path(), picture.key(puzzle, request)) }
+  if options.key is some(file) {
+    // Two names can only be compared once the file exists, so this comes after the sheet is saved.
+    if options.sheet is some(sheet)
+        and (io.is_same_file(sheet.path(), file.path()) catch e { fail lost_output(e) }) {
+      fail bad_input("the key would overwrite the sheet, so it wasn't saved")
+    }
+
+    save(file.path(), picture.key(puzzle, request))
+  }
+
   io.write_stdout(printout.text(puzzle, request)) catch e { fail lost_output(e) }
   io.print_error(printout.summary(puzzle, request))
 }

@@ -93,3 +93,20 @@ test "the key and the sheet are saved, but not for a list that's refused" with s
       == refused(3, ["\"absent/key.svg\": no such file or folder"])
   })
 }
+
+test "a picture never replaces a word list" with scenarios {
+  with_tool(() => {
+    write_file("rude", "darn")
+    expect run_command("words -b rude {each("-k", "-o")} {each("./words", "rude")}")
+      == refused(2, ["--key or --sheet would overwrite a word list"])
+    expect read_file("words") == "cat\ntiger\nrabbit\n" and read_file("rude") == "darn"
+  })
+}
+
+test "the key is never saved where the pupils' sheet should be" with scenarios {
+  with_tool(() => {
+    expect run_command("words -o page.svg -k ./page.svg")
+      == refused(2, ["the key would overwrite the sheet, so it wasn't saved"])
+    expect read_file("page.svg")?.count("class=\"answer\"") == 0
+  })
+}

@@ -1,7 +1,23 @@
 #!/bin/sh
-# Runs the built program, $PROGRAM, in an empty folder.
+# Tries what a simulated machine can't show on the built program, $PROGRAM, in an empty folder.
 set -eu
 
 printf 'cat\ntiger\n' > words.txt
-"$PROGRAM" words.txt | grep -q TIGER
+cp words.txt original.txt
+"$PROGRAM" words.txt > expected
+grep -q TIGER expected
 "$PROGRAM" --help | grep -q usage
+
+# Standard input may be a file or a pipe.
+"$PROGRAM" < words.txt | diff expected -
+cat words.txt | "$PROGRAM" | diff expected -
+
+# A list is safe under another name, and when it comes by redirection.
+ln -s words.txt link.svg
+for arguments in 'words.txt --key link.svg' '--sheet words.txt'; do
+  code=0
+  "$PROGRAM" $arguments < words.txt 2> errors || code=$?
+  test "$code" = 2
+  grep -q 'would overwrite a word list' errors
+  diff original.txt words.txt
+done
