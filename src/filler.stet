@@ -7,15 +7,16 @@ import ./watchlist { Watchlist }
 const alphabet = "ABCDEFGHIJKLMNOPQRSTUVWXYZ"
 const max_dead_ends = 2_000
 
-// Returns false if the lists rule out so much that no way to fill the gaps was found.
+// Only the squares in `free` may change, and a decoy there gives way if it has to. Returns false if
+// the lists rule out so much that no way to fill the gaps was found.
 pub fn fill_with_letters(
   edit grid: Grid,
+  free: Set<Square>,
   request: Request,
   watchlist: Watchlist,
   edit rng: Rng,
 ) -> Bool {
   var pending = grid.gaps(), dead_ends = 0
-  gaps = Set.of(pending)
   own_letters = request.words.flat_map(word => word.letters)
   distinct_letters = Set.of(own_letters).keys()
   while pending.pop() is some(square) {
@@ -41,7 +42,7 @@ pub fn fill_with_letters(
     if dead_ends > max_dead_ends { return false }
     for direction in Direction.all {
       neighbor = square.step(direction, 1)
-      if gaps.has(neighbor) and grid.at(neighbor) != blank {
+      if free.has(neighbor) and grid.at(neighbor) != blank {
         grid.set(neighbor, blank)
         pending.push(neighbor)
       }

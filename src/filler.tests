@@ -4,7 +4,8 @@ import ./samples { grid_of, request_for, spot }
 // Fills a grid that has the request's one word at its top left.
 fn filled(picture: Str, request: Request, seed: Int = 1) -> Grid? {
   var grid = grid_of(picture), rng = random.new(seed)
-  if not fill_with_letters(edit grid, request, Watchlist(request), edit rng) { return none }
+  free = Set.of(grid.gaps())
+  if not fill_with_letters(edit grid, free, request, Watchlist(request), edit rng) { return none }
   expect grid.gaps().is_empty()
   expect Puzzle { grid, answers: [spot(0, 0, :right)] }.is_valid(request)
   grid

@@ -127,8 +127,9 @@ fn make_in(
 
   var grid = board.grid
   _ = grid.write_in_gaps(request.message_letters())
+  free = Set.of(grid.gaps())
   _ = decoys.plant(edit grid, request, watchlist, edit rng)
-  if not filler.fill_with_letters(edit grid, request, watchlist, edit rng) {
+  if not filler.fill_with_letters(edit grid, free, request, watchlist, edit rng) {
     fail Impossible { problems: [:unfillable] }
   }
 

@@ -132,3 +132,12 @@ test "any list without conflicts gets a puzzle that keeps the rules" (
   expect request.words.all(word => appearances(puzzle, word) == 1)
   expect request.banned.all(word => appearances(puzzle, word) == 0)
 }
+
+// No letter may follow the decoy AB here, though a row such as ABCCCC is fine.
+test "a decoy gives way when no letter can stand beside it" {
+  banned = "bb aba d e f g h i j k l m n o p q r s t u v w x y z"
+  request = request_for("abc", banned, directions: [:right])
+  expect make(request, Shape { width: 6, height: 1 }, each(0..20), slight_effort).grid
+    .gaps()
+    .is_empty()
+}
