@@ -1,0 +1,6 @@
+hell
+damn
+poo
+fat
+dumb
+stupid

@@ -1,0 +1,10 @@
+frog
+pond
+lily
+newt
+heron
+tadpole
+reed
+ripple
+otter
+dragonfly
