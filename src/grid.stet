@@ -123,7 +123,7 @@ pub spec fn reads(grid: Grid, word: [Char], x: Int, y: Int, direction: Direction
   }
 }
 
-pub spec fn holds(grid: Grid, x: Int, y: Int, letter: Char) -> Bool {
+spec fn holds(grid: Grid, x: Int, y: Int, letter: Char) -> Bool {
   0 <= x < grid.shape.width
     and 0 <= y < grid.shape.height
     and grid.letters.get(y * grid.shape.width + x) == letter

@@ -1,6 +1,6 @@
 // A finished puzzle, and the check that each one passes before anyone sees it. The check shares
 // nothing with the search but the grid, so the search is free to be clever.
-import ./grid { Direction, Grid, Spot, Square, blank, holds, reads }
+import ./grid { Direction, Grid, Spot, Square, blank, reads }
 import ./words { Letters, Word }
 
 // What the teacher asked for.
@@ -107,6 +107,7 @@ fn reads_elsewhere(grid: Grid, word: Letters, answer: Spot?) -> Bool {
 
   proof readings_start_inside(grid, word)
   for row in 0..grid.shape.height {
+    // Nothing unexpected starts in the rows above, or earlier in this one.
     invariant every x: Int, y: Int, direction: Direction {
       if y < row { is_expected(grid, word, answer, x, y, direction) }
     }
@@ -142,10 +143,6 @@ proof fn readings_start_inside(grid: Grid, word: Letters) {
   claim every x: Int, y: Int, direction: Direction {
     if reads(grid, word, x, y, direction) {
       0 <= x < grid.shape.width and 0 <= y < grid.shape.height
-    }
-  } by {
-    prove if reads(grid, word, x, y, direction) {
-      holds(grid, x + direction.dx * 0, y + direction.dy * 0, word[0])
     }
   }
 }
