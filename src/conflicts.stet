@@ -12,6 +12,12 @@ pub fn Nesting.text(self) -> Text {
 // Returns each listed word that lies inside another, forwards or backwards.
 pub fn nested_words(listed: [Word]) -> List<Nesting> {
   claim every nesting in result { lies_inside(nesting.inner, nesting.outer) }
+  claim every nesting in result {
+    any i, inner in listed {
+      any j, outer in listed { i != j and nesting == Nesting { inner, outer } }
+    }
+  }
+
   claim every i, inner in listed {
     every j, outer in listed {
       if i != j and lies_inside(inner, outer) {
@@ -33,6 +39,7 @@ pub fn nested_words(listed: [Word]) -> List<Nesting> {
 // Returns each banned word that lies inside a listed word, forwards or backwards.
 pub fn nested_bans(banned: [Word], listed: [Word]) -> List<Nesting> {
   claim every nesting in result { lies_inside(nesting.inner, nesting.outer) }
+  claim every nesting in result { banned.has(nesting.inner) and listed.has(nesting.outer) }
   claim every inner in banned {
     every outer in listed {
       if lies_inside(inner, outer) {

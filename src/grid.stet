@@ -14,6 +14,14 @@ pub table Direction | dx: Int | dy: Int | axis: Size {
   down_left         | -1      | 1       | 3
 }
 
+// The rules speak of every Direction, so no way of reading may be missing from the table.
+claim every dx in -1..=1 {
+  every dy in -1..=1 {
+    (dx != 0 or dy != 0)
+      == Direction.all.any(direction => direction.dx == dx and direction.dy == dy)
+  }
+}
+
 pub fn Direction.label(self) -> Text { @name.replace("_", "-") }
 
 pub fn Direction.opposite(self) -> Direction {
