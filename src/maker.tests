@@ -1,4 +1,4 @@
-import ./grid { Direction }
+import ./grid { Direction, Spot, Square }
 import ./samples { grid_of, request_for }
 
 const slight_effort = 500
@@ -140,4 +140,46 @@ test "a decoy gives way when no letter can stand beside it" {
   expect make(request, Shape { width: 6, height: 1 }, each(0..20), slight_effort).grid
     .gaps()
     .is_empty()
+}
+
+// Returns the squares of every unfinished word that has three letters or more and runs in an
+// allowed direction. An answer's own beginning misleads nobody, so it doesn't count.
+fn near_misses(puzzle: Puzzle, request: Request, word: Size) -> List<Square> {
+  letters = request.words[word].letters
+  var squares = List<Square>()
+  for index in 0..puzzle.grid.letters.size {
+    for direction in request.directions {
+      spot = Spot { start: puzzle.grid.shape.square(index), direction }
+      var length = 0
+      while length < letters.size and puzzle.grid.at(spot.square(length)) == letters[length] {
+        length += 1
+      }
+
+      if 3 <= length < letters.size {
+        squares += List.filled_by(length, offset => spot.square(offset))
+      }
+    }
+  }
+
+  squares
+}
+
+// Filler that's drawn from the same letters covers only a few of these squares by chance.
+test "the gaps of a finished puzzle are mostly decoys, and every word has one" (seed: Int) {
+  request = request_for(
+    "planet, comet, orbit, galaxy",
+    banned: "poo, rot",
+    directions: [:right, :down, :up_right],
+    message: each("", "Blast off!"),
+  )
+  puzzle = make(request, Shape { width: 12, height: 12 }, seed, slight_effort)
+  var misleading = Set<Square>()
+  for word in 0..request.words.size {
+    squares = near_misses(puzzle, request, word)
+    expect not squares.is_empty()
+    misleading.extend(squares)
+  }
+
+  gaps = leftovers(puzzle, request).size - request.message_letters().size
+  expect misleading.size * 4 >= gaps * 3
 }
