@@ -1,6 +1,8 @@
+import ./grid { Direction, Shape }
 import ./samples { grid_of, request_for, spot }
+import ./viewer { Mark, View }
 
-const request = request_for("it's, to", message: "<Qq>")
+const sample_request = request_for("it's, to", message: "<Qq>")
 
 const sample = Puzzle {
   grid: grid_of("ITS/QQO/XTX"),
@@ -8,7 +10,7 @@ const sample = Puzzle {
 }
 
 test "the key has a loop from each answer's first letter to its last" {
-  svg = key(sample, request)
+  svg = key(sample, sample_request)
   expect svg.count("class=\"answer\"") == 2 and svg.count("class=\"message\"") == 2
   expect svg.contains(`<text x="308" y="152">I</text>`)
     and svg.contains(`<text x="348" y="232">T</text>`)
@@ -17,10 +19,183 @@ test "the key has a loop from each answer's first letter to its last" {
 }
 
 test "the sheet shows neither the answers nor the message" {
-  svg = sheet(sample.grid, request)
+  svg = sheet(sample.grid, sample_request)
   expect not svg.contains("class=\"answer\"") and not svg.contains("class=\"message\"")
-  expect svg.count(">Q<") == 2 and key(sample, request).count(">Q<") == 4
+  expect svg.count(">Q<") == 2 and key(sample, sample_request).count(">Q<") == 4
   expect svg.contains(">&lt;<")
 }
 
 expect wrapped("A BC DEFGHI J", 4).map(line => Text.from_chars(line)) == ["A BC", "DEFG", "HI J"]
+
+// The rest of these tests look at what's drawn, for puzzles whose answers are known beforehand.
+data Scene {
+  puzzle: Puzzle,
+  request: Request,
+  answer_squares: List<List<Square>>,
+  message_squares: List<Square>,
+}
+
+type Small = Int where 0 <= it < 20
+data Line { x: Small, y: Small, direction: Direction, length: Small }
+
+// Each line becomes an answer, as far as it stays in the grid. The first letters that are left
+// become the message, with a break after every seventh.
+fn scene_of(width: Int, height: Int, lines: [Line], message_size: Int) -> Scene {
+  alphabet = "ABCDEFGHIJKLMNOPQRSTUVWXYZÉΩ字".char_list()
+  grid = Grid {
+    shape: Shape { width, height },
+    letters: List.filled_by(width * height, i => alphabet[i % alphabet.size]),
+  }
+
+  var answers = List<Spot>(), answer_squares = List<List<Square>>(), words = List<Word>()
+  for line in lines {
+    answer = spot(line.x % width, line.y % height, line.direction)
+    squares = List
+      .filled_by(line.length + 1, i => answer.square(i))
+      .filter(square => grid.shape.has(square))
+    letters = squares.map(square => grid.at(square))
+    answers.push(answer)
+    answer_squares.push(squares)
+    words.push(Word { spelling: "{Text.from_chars(letters)}.", letters })
+  }
+
+  leftovers = List
+    .filled_by(width * height, i => Square { x: i % width, y: i / width })
+    .filter(square => not answer_squares.any(squares => squares.has(square)))
+  message_squares = copy leftovers.first_items(message_size)
+  message = message_squares
+    .map(square => grid.at(square))
+    .chunks(7)
+    .map(letters => Text.from_chars(letters))
+    .join("& ")
+  Scene {
+    puzzle: Puzzle { grid, answers },
+    request: Request { ..request_for("", directions: Direction.all[1..], message: message), words },
+    answer_squares,
+    message_squares,
+  }
+}
+
+// Returns the grid's letters in reading order, once they're seen to stand in rows and columns.
+fn grid_letters(view: View, grid: Grid) -> List<Mark> {
+  letters = view.where_set("id", "letters")
+  expect letters.map(mark => mark.text) == grid.letters.map(letter => "{letter}")
+  for i, letter in letters {
+    (x, y) = letter.area().middle()
+    if i % grid.shape.width > 0 {
+      (left_x, left_y) = letters[i - 1].area().middle()
+      expect x > left_x and y == left_y
+    }
+
+    if i >= grid.shape.width {
+      (upper_x, upper_y) = letters[i - grid.shape.width].area().middle()
+      expect x == upper_x and y > upper_y
+    }
+  }
+
+  letters
+}
+
+// Returns the squares whose letters are in the shape, and expects none to be near its edge.
+fn squares_inside(shape: Mark, letters: [Mark], grid: Grid) -> Set<Square> {
+  var squares = Set<Square>()
+  for i, letter in letters {
+    if not shape.surrounds(letter.area().middle()) { continue }
+    expect shape.surrounds(letter.area().middle(), clearance: 10.0)
+    _ = squares.add(Square { x: i % grid.shape.width, y: i / grid.shape.width })
+  }
+
+  squares
+}
+
+fn expect_all_legible(view: View) {
+  for i, mark in view.marks {
+    // A loop is turned, and stays close to its letters.
+    if mark.get("class") != "answer" { expect view.area.holds(mark.area()) }
+    if not mark.is_text { continue }
+
+    area = mark.area()
+    expect area.bottom - area.top >= 10.0 and mark.is_opaque() and mark.get("fill") != "#fff"
+    expect not view.marks[i + 1..].any(later => later.is_opaque() and later.area().overlaps(area))
+  }
+}
+
+// Expects the word list under the grid, and then a blank for each letter of the message.
+fn expect_lists(view: View, letters: [Mark], request: Request, shows_message: Bool) {
+  foot = letters[letters.size - 1].area().bottom
+  expect view.marks.any(mark => mark.text == printout.directions_hint(request.directions))
+
+  var expected = request.words.map(word => word.spelling)
+  if request.message is some(message) {
+    shown = message.spelling.char_list().filter(c => c == '&' or (shows_message and c != ' '))
+    expected += [printout.message_hint] + shown.map(c => "{c}")
+  }
+
+  below = view.marks.filter(mark => mark.get("class") != "answer" and mark.area().top > foot)
+  expect below.filter(mark => mark.is_text).map(mark => mark.text) == expected
+  expect below.count(mark => not mark.is_text) == request.message_letters().size
+}
+
+fn expect_right_key(scene: Scene) {
+  grid = scene.puzzle.grid
+  view = View.of(key(scene.puzzle, scene.request))
+  letters = grid_letters(view, grid)
+  loops = view.where_set("class", "answer")
+  expect loops.map(mark => squares_inside(mark, letters, grid))
+    == scene.answer_squares.map(squares => Set.of(squares))
+  expect loops.map(mark => mark.text) == scene.request.words.map(word => word.spelling)
+  expect loops.all(mark => colors.has(mark.get("stroke")) and mark.get("stroke-width") != "0")
+  expect view.where_set("class", "message").map(mark => squares_inside(mark, letters, grid))
+    == scene.message_squares.map(square => Set.of([square]))
+  expect_lists(view, letters, scene.request, shows_message: true)
+  expect_all_legible(view)
+}
+
+fn expect_right_sheet(scene: Scene) {
+  grid = scene.puzzle.grid
+  view = View.of(sheet(grid, scene.request))
+  letters = grid_letters(view, grid)
+
+  // No shape singles out some of the letters, and nor does their own style.
+  for shape in view.marks.filter(mark => not mark.is_text) {
+    count = squares_inside(shape, letters, grid).size
+    expect count == 0 or count == letters.size
+  }
+
+  styles = letters.map(mark => mark.attributes.filter((name, _) => name != "x" and name != "y"))
+  expect styles.all(style => style == styles[0])
+  expect_lists(view, letters, scene.request, shows_message: false)
+  expect_all_legible(view)
+}
+
+test "both pictures show the whole puzzle, and only the key marks it" (
+  width: Small,
+  height: Small,
+  first: Line,
+  more: List<Line>,
+  message_size: Small,
+) {
+  scene = scene_of(width + 1, height + 1, [first] + more, 4 * message_size)
+  expect_right_key(scene)
+  expect_right_sheet(scene)
+}
+
+test "a page grows for a wide grid, a long list and a long message" {
+  lines = List.filled_by(45, i => Line {
+    x: i % 20,
+    y: i % 7,
+    direction: Direction.all[i % 8],
+    length: i % 20,
+  })
+
+  scene = scene_of(each(3, 30), 16, lines, 150)
+  expect_right_key(scene)
+  expect_right_sheet(scene)
+}
+
+test "a page grows for a word that's wider than its grid" {
+  word = "AB".repeat(30)
+  view = View.of(sheet(grid_of("A"), request_for(word, message: word)))
+  expect view.marks.any(mark => mark.text == word)
+  expect_all_legible(view)
+}
