@@ -34,8 +34,9 @@ def find_all(grid, words):
     return found
 
 
-def read_picture(path, grid):
-    """Checks that the picture shows the grid, and returns the squares inside each of its loops."""
+def read_picture(path, grid, words):
+    """Checks that the picture shows the grid and the word list. Returns the squares inside each of
+    its loops, and those that are highlighted."""
     root = xml.parse(path).getroot()
     drawn = {
         (int(text.get("x")), int(text.get("y")) - 8): text.text
@@ -43,6 +44,21 @@ def read_picture(path, grid):
     }
     left, top = min(drawn)
     assert drawn == {(left + 40 * x, top + 40 * y): letter for (x, y), letter in grid.items()}
+
+    foot = max(y for _, y in drawn)
+    below = [text.text for text in root.findall(SVG + "text") if int(text.get("y")) > foot]
+    assert below[: len(words)] == words
+
+    view_left, view_top, width, height = map(int, root.get("viewBox").split())
+    for text in root.iter(SVG + "text"):
+        assert 0 < int(text.get("x")) - view_left < width, text.text
+        assert 0 < int(text.get("y")) - view_top < height, text.text
+
+    highlights = []
+    for box in root.findall(SVG + "rect[@class='message']"):
+        x = int(box.get("x")) + int(box.get("width")) / 2
+        y = int(box.get("y")) + int(box.get("height")) / 2
+        highlights.append(((x - left) / 40, (y - top) / 40))
 
     loops = {}
     for loop in root.findall(SVG + "rect[@class='answer']"):
@@ -53,7 +69,7 @@ def read_picture(path, grid):
             (round((x + along * cos - left) / 40), round((y + along * sin - top) / 40))
             for along in range(0, int(reach) - 10)
         )
-    return loops
+    return loops, highlights
 
 
 def check(words, banned, directions, message="", size=None):
@@ -64,7 +80,9 @@ def check(words, banned, directions, message="", size=None):
     run = subprocess.run(command, input="\n".join(words), capture_output=True, encoding="utf-8")
     assert run.returncode == 0, run.stderr
 
-    rows = run.stdout.split("\n\n")[0].split("\n")
+    printed_grid, printed_list, _ = run.stdout.split("\n\n")
+    assert printed_list.split() == words
+    rows = printed_grid.split("\n")
     grid = {(x, y): letter for y, row in enumerate(rows) for x, letter in enumerate(row.split())}
     found = find_all(grid, words + banned)
     assert not any(found[word] for word in banned)
@@ -75,10 +93,11 @@ def check(words, banned, directions, message="", size=None):
         assert any(STEPS[direction] in steps for direction in directions), word
 
     covered = set().union(*answers.values())
-    leftovers = "".join(letter for square, letter in grid.items() if square not in covered)
-    assert leftovers.startswith("".join(filter(str.isalpha, message.upper())))
-    assert read_picture("key.svg", grid) == answers
-    assert read_picture("sheet.svg", grid) == {}
+    hidden = list(filter(str.isalpha, message.upper()))
+    message_squares = [square for square in grid if square not in covered][: len(hidden)]
+    assert [grid[square] for square in message_squares] == hidden
+    assert read_picture("key.svg", grid, words) == (answers, message_squares)
+    assert read_picture("sheet.svg", grid, words) == ({}, [])
     return int(re.search(r"([\d,]+) crossing", run.stderr)[1].replace(",", ""))
 
 
