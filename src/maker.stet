@@ -6,7 +6,7 @@ import ./decoys
 import ./filler
 import ./grid { Shape }
 import ./packing
-import ./puzzle { Puzzle, Request, has_each_word_once, has_no_banned_word }
+import ./puzzle { Puzzle, Request, keeps_the_rules }
 import ./watchlist { Watchlist }
 import ./words { Word }
 
@@ -45,9 +45,7 @@ pub fn make(
   effort: Int = packing.usual_effort,
 ) -> Puzzle {
   require request.words.size > 0 and request.directions.size > 0
-  claim if succeeds {
-    has_each_word_once(result, request) and has_no_banned_word(result, request)
-  }
+  claim if succeeds { keeps_the_rules(result, request) }
 
   problems = evident_problems(request, shape)
   if not problems.is_empty() { fail Impossible { problems } }

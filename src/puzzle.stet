@@ -1,6 +1,6 @@
 // A finished puzzle, and the check that each one passes before anyone sees it. The check shares
 // nothing with the search but the grid, so the search is free to be clever.
-import ./grid { Direction, Grid, Spot, Square, blank, reads }
+import ./grid { Direction, Grid, Shape, Spot, Square, reads }
 import ./words { Letters, Word }
 
 // What the teacher asked for.
@@ -34,29 +34,102 @@ pub fn Puzzle.crossings(self, request: Request) -> Int {
 
 // Returns the first squares that no answer covers, one for each letter of the message.
 pub fn Puzzle.message_squares(self, request: Request) -> List<Square> {
-  var leftovers = @grid
-  for i, answer in @answers {
-    for offset in 0..request.words[i].letters.size { leftovers.set(answer.square(offset), blank) }
+  spec leftovers = leftover_indexes(self, request)
+  claim result.size == min(leftovers.size, request.message?.letters.size else 0)
+  claim every i, square in result {
+    0 <= square.x < @grid.shape.width and square.y * @grid.shape.width + square.x == leftovers[i]
   }
 
-  var squares = List<Square>()
-  for index, letter in leftovers.letters {
-    if squares.size == request.message_letters().size { break }
-    if letter != blank { squares.push(@grid.shape.square(index)) }
-  }
-
-  squares
+  @uncovered(request)
+    .first_items(request.message_letters().size)
+    .map(index => @grid.shape.square(index))
 }
 
-pub spec fn has_each_word_once(puzzle: Puzzle, request: Request) -> Bool {
+fn Puzzle.uncovered(self, request: Request) -> List<Int> {
+  claim result == leftover_indexes(self, request)
+
+  var is_taken = List.filled(@grid.letters.size, false)
+  for i, answer in @answers {
+    invariant is_taken.size == @grid.letters.size
+    invariant every index, taken in is_taken {
+      taken == any j in 0..i { covers(self, request, j, index) }
+    }
+
+    mark(edit is_taken, @grid.shape, answer, request.words[i].letters.size)
+  }
+
+  var indexes = List<Int>()
+  for index, taken in is_taken {
+    invariant indexes == range_list(0, index).filter(at => is_leftover(self, request, at))
+
+    if not taken { indexes.push(index) }
+  }
+
+  indexes
+}
+
+fn mark(edit is_taken: List<Bool>, shape: Shape, answer: Spot, length: Size) {
+  claim is_taken.size == old is_taken.size
+  claim every index, taken in is_taken {
+    taken == ((old is_taken)[index] or passes_through(shape, answer, length, index))
+  }
+
+  for offset in 0..length {
+    invariant is_taken.size == old is_taken.size
+    invariant every index, taken in is_taken {
+      taken == ((old is_taken)[index] or passes_through(shape, answer, offset, index))
+    }
+
+    is_taken[shape.index(answer.square(offset))] = true
+  }
+}
+
+// Rules 1, 2 and 4 in NOTES.md.
+pub spec fn keeps_the_rules(puzzle: Puzzle, request: Request) -> Bool {
+  has_each_word_once(puzzle, request)
+    and has_no_banned_word(puzzle, request)
+    and has_whole_message(puzzle, request)
+}
+
+spec fn has_each_word_once(puzzle: Puzzle, request: Request) -> Bool {
   puzzle.answers.size == request.words.size and every i, word in request.words {
     request.directions.has(puzzle.answers[i].direction)
       and reads_only_at(puzzle.grid, word.letters, puzzle.answers[i])
   }
 }
 
-pub spec fn has_no_banned_word(puzzle: Puzzle, request: Request) -> Bool {
+spec fn has_no_banned_word(puzzle: Puzzle, request: Request) -> Bool {
   every word in request.banned { reads_nowhere(puzzle.grid, word.letters) }
+}
+
+spec fn has_whole_message(puzzle: Puzzle, request: Request) -> Bool {
+  message = request.message else return true
+  leftovers = leftover_indexes(puzzle, request)
+  message.letters.size <= leftovers.size
+    and every i, letter in message.letters { puzzle.grid.letters.get(leftovers[i]) == letter }
+}
+
+// The squares that no answer covers, by their numbers in reading order.
+spec fn leftover_indexes(puzzle: Puzzle, request: Request) -> [Int] {
+  range_list(0, puzzle.grid.letters.size).filter(index => is_leftover(puzzle, request, index))
+}
+
+spec fn is_leftover(puzzle: Puzzle, request: Request, index: Int) -> Bool {
+  not any i in 0..puzzle.answers.size { covers(puzzle, request, i, index) }
+}
+
+spec fn covers(puzzle: Puzzle, request: Request, word: Int, index: Int) -> Bool {
+  puzzle.answers.get(word) is some(answer)
+    and request.words.get(word) is some(listed)
+    and passes_through(puzzle.grid.shape, answer, listed.letters.size, index)
+}
+
+spec fn passes_through(shape: Shape, answer: Spot, length: Int, index: Int) -> Bool {
+  any offset in 0..length {
+    x = answer.start.x + answer.direction.dx * offset
+    y = answer.start.y + answer.direction.dy * offset
+    y * shape.width + x == index
+  }
 }
 
 spec fn reads_only_at(grid: Grid, word: [Char], answer: Spot) -> Bool {
@@ -80,9 +153,7 @@ spec fn has_same_ends(answer: Spot, length: Int, x: Int, y: Int, direction: Dire
 }
 
 pub fn Puzzle.is_valid(self, request: Request) -> Bool {
-  claim if result {
-    has_each_word_once(self, request) and has_no_banned_word(self, request)
-  }
+  claim if result { keeps_the_rules(self, request) }
 
   if @answers.size != request.words.size { return false }
   for i, word in request.words {
@@ -92,11 +163,15 @@ pub fn Puzzle.is_valid(self, request: Request) -> Bool {
     if reads_elsewhere(@grid, word.letters, answer) { return false }
   }
 
-  if @message_squares(request).map(square => @grid.at(square)) != request.message_letters() {
-    return false
-  }
+  @shows_message(request)
+    and request.banned.all(word => not reads_elsewhere(@grid, word.letters, none))
+}
 
-  request.banned.all(word => not reads_elsewhere(@grid, word.letters, none))
+fn Puzzle.shows_message(self, request: Request) -> Bool {
+  claim result == has_whole_message(self, request)
+
+  message = request.message_letters()
+  @uncovered(request).first_items(message.size).map(index => @grid.letters[index]) == message
 }
 
 // Whether the word reads anywhere but along its answer, if it has one.

@@ -48,3 +48,7 @@ test "the leftover letters have to begin with the whole message" {
     request_for("cat", message: each("hce", "ey", "heyxxxx")),
   )
 }
+
+test "a leftover square that's empty isn't skipped" {
+  expect not accepts("CAT/H I", [spot(0, 0, :right)], request_for("cat", message: "hi"))
+}
