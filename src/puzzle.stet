@@ -153,7 +153,7 @@ spec fn has_same_ends(answer: Spot, length: Int, x: Int, y: Int, direction: Dire
 }
 
 pub fn Puzzle.is_valid(self, request: Request) -> Bool {
-  claim if result { keeps_the_rules(self, request) }
+  claim result == keeps_the_rules(self, request)
 
   if @answers.size != request.words.size { return false }
   for i, word in request.words {
@@ -176,8 +176,8 @@ fn Puzzle.shows_message(self, request: Request) -> Bool {
 
 // Whether the word reads anywhere but along its answer, if it has one.
 fn reads_elsewhere(grid: Grid, word: Letters, answer: Spot?) -> Bool {
-  claim if not result {
-    every x: Int, y: Int, direction: Direction { is_expected(grid, word, answer, x, y, direction) }
+  claim result != every x: Int, y: Int, direction: Direction {
+    is_expected(grid, word, answer, x, y, direction)
   }
 
   proof readings_start_inside(grid, word)
@@ -200,9 +200,8 @@ fn reads_elsewhere(grid: Grid, word: Letters, answer: Spot?) -> Bool {
 }
 
 fn starts_stray(grid: Grid, word: Letters, answer: Spot?, start: Square) -> Bool {
-  claim if not result {
-    every direction: Direction { is_expected(grid, word, answer, start.x, start.y, direction) }
-  }
+  claim result
+    != every direction: Direction { is_expected(grid, word, answer, start.x, start.y, direction) }
 
   if grid.at(start) != word[0] { return false }
   for direction in Direction.all {
