@@ -31,6 +31,9 @@ pub fn Board.new(request: Request, watchlist: Watchlist, shape: Shape) -> Board 
 pub fn Board.letters(self, word: Size) -> [Char] { @request.words[word].letters }
 
 pub fn Board.missing_words(self) -> List<Size> {
+  claim every word in result { word < @spots.size and @spots[word] is none }
+  claim every word, spot in @spots { spot is not none or result.has(word) }
+
   var missing = List<Size>()
   for word, spot in @spots {
     if spot is none { missing.push(word) }

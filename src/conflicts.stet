@@ -87,7 +87,7 @@ fn has_run(letters: [Char], run: [Char]) -> Bool {
   false
 }
 
-spec fn lies_inside(inner: Word, outer: Word) -> Bool {
+pub spec fn lies_inside(inner: Word, outer: Word) -> Bool {
   is_run(outer.letters, inner.letters) or is_run(outer.letters, inner.letters.reversed())
 }
 

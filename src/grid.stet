@@ -62,6 +62,19 @@ pub fn Shape.area(self) -> Int { @width * @height }
 pub fn Shape.text(self) -> Text { "{@width}x{@height}" }
 
 pub fn Shape.longest_line(self, direction: Direction) -> Int {
+  claim every length: Int {
+    if length > 0 { (length <= result) == has_room(self, length, direction) }
+  }
+
+  // The longest line starts in a corner.
+  spec x = if direction.dx < 0 { @width - 1 } else { 0 }
+  spec y = if direction.dy < 0 { @height - 1 } else { 0 }
+  prove every length: Int {
+    if length > 0 {
+      has_room(self, length, direction) == stays_inside(self, length, x, y, direction)
+    }
+  }
+
   if direction.dy == 0 {
     @width
   } else if direction.dx == 0 {
@@ -69,6 +82,18 @@ pub fn Shape.longest_line(self, direction: Direction) -> Int {
   } else {
     min(@width, @height)
   }
+}
+
+// Whether a line of this many squares can start somewhere in the shape and end in it too.
+pub spec fn has_room(shape: Shape, length: Int, direction: Direction) -> Bool {
+  any x: Int, y: Int { stays_inside(shape, length, x, y, direction) }
+}
+
+spec fn stays_inside(shape: Shape, length: Int, x: Int, y: Int, direction: Direction) -> Bool {
+  0 <= x < shape.width
+    and 0 <= y < shape.height
+    and 0 <= x + direction.dx * (length - 1) < shape.width
+    and 0 <= y + direction.dy * (length - 1) < shape.height
 }
 
 pub fn Shape.has(self, square: Square) -> Bool {

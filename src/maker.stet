@@ -1,10 +1,10 @@
 // Makes a puzzle from a request, or says what stands in the way.
 import random { Rng }
 import ./board { Board }
-import ./conflicts { Nesting }
+import ./conflicts { Nesting, lies_inside }
 import ./decoys
 import ./filler
-import ./grid { Shape }
+import ./grid { Shape, has_room }
 import ./packing
 import ./puzzle { Puzzle, Request, keeps_the_rules }
 import ./watchlist { Watchlist }
@@ -47,6 +47,15 @@ pub fn make(
   require request.words.size > 0 and request.directions.size > 0
   claim if succeeds { keeps_the_rules(result, request) }
 
+  // A word that's nested or too long always stops the puzzle, and each such word is named.
+  claim if succeeds { names_every_misfit([], request, shape) }
+  claim if fails Impossible(e) { names_every_misfit(e.problems, request, shape) }
+
+  // A refusal gives a reason, and never calls a word nested or too long when it isn't.
+  claim if fails Impossible(e) {
+    e.problems.size > 0 and every problem in e.problems { is_fair(problem, request, shape) }
+  }
+
   problems = evident_problems(request, shape)
   if not problems.is_empty() { fail Impossible { problems } }
 
@@ -61,7 +70,66 @@ pub fn make(
   puzzle
 }
 
+spec fn names_every_misfit(problems: [Problem], request: Request, shape: Shape?) -> Bool {
+  names_nested_words(problems, request)
+    and names_nested_bans(problems, request)
+    and every word in request.words {
+      if shape is some(chosen) and is_too_long(word, request, chosen) {
+        problems.has(:too_long(word, chosen))
+      }
+    }
+}
+
+spec fn names_nested_words(problems: [Problem], request: Request) -> Bool {
+  every i, inner in request.words {
+    every j, outer in request.words {
+      if i != j and lies_inside(inner, outer) {
+        any problem in problems { problem is :nested_word(nesting) and nesting.inner == inner }
+      }
+    }
+  }
+}
+
+spec fn names_nested_bans(problems: [Problem], request: Request) -> Bool {
+  every inner in request.banned {
+    every outer in request.words {
+      if lies_inside(inner, outer) {
+        any problem in problems { problem is :nested_ban(nesting) and nesting.inner == inner }
+      }
+    }
+  }
+}
+
+spec fn is_too_long(word: Word, request: Request, shape: Shape) -> Bool {
+  every direction in request.directions { not has_room(shape, word.letters.size, direction) }
+}
+
+// Nothing is claimed of the problems that the search reports, since it isn't exhaustive.
+spec fn is_fair(problem: Problem, request: Request, shape: Shape?) -> Bool {
+  match problem {
+    :nested_word(nesting) => lies_inside(nesting.inner, nesting.outer)
+      and any i, inner in request.words {
+        any j, outer in request.words { i != j and nesting == Nesting { inner, outer } }
+      }
+    :nested_ban(nesting) => lies_inside(nesting.inner, nesting.outer)
+      and request.banned.has(nesting.inner)
+      and request.words.has(nesting.outer)
+    :too_long(word, chosen) =>
+      shape == chosen and request.words.has(word) and is_too_long(word, request, chosen)
+    else => true
+  }
+}
+
+spec fn are_from_search(problems: [Problem]) -> Bool {
+  problems.size > 0 and every problem in problems {
+    problem is not :nested_word(_) | :nested_ban(_) | :too_long(_, _)
+  }
+}
+
 fn evident_problems(request: Request, shape: Shape?) -> List<Problem> {
+  claim names_every_misfit(result, request, shape)
+  claim every problem in result { is_fair(problem, request, shape) }
+
   var problems = List<Problem>()
   for nesting in conflicts.nested_words(request.words) { problems.push(:nested_word(nesting)) }
   for nesting in conflicts.nested_bans(request.banned, request.words) {
@@ -87,6 +155,8 @@ fn make_in_any_square(
   effort: Int,
   edit rng: Rng,
 ) -> Puzzle {
+  claim if fails Impossible(e) { are_from_search(e.problems) }
+
   var side = first_side(request), retries_left = max_retries
   loop {
     shape = Shape { width: side, height: side }
@@ -118,6 +188,8 @@ fn make_in(
   effort: Int,
   edit rng: Rng,
 ) -> Puzzle {
+  claim if fails Impossible(e) { are_from_search(e.problems) }
+
   var board = Board(request, watchlist, shape)
   packing.pack(edit board, effort, edit rng)
   problems = remaining_problems(edit board)
@@ -135,6 +207,22 @@ fn make_in(
 }
 
 fn remaining_problems(edit board: Board) -> List<Problem> {
+  claim result.is_empty() or are_from_search(result)
+
+  // The words that are named as crowded out are just those that the search left off the board.
+  claim every i, spot in old board.spots {
+    if spot is none {
+      (old board.request).words.get(i) is some(word)
+        and result.has(:crowded_out(word, old board.grid.shape))
+    }
+  }
+
+  claim every problem in result {
+    if problem is :crowded_out(word, _) {
+      any i, spot in old board.spots { spot is none and (old board.request).words.get(i) == word }
+    }
+  }
+
   shape = board.grid.shape
   var problems =
     board.missing_words().map(word => Problem.crowded_out(board.request.words[word], shape))

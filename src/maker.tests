@@ -109,6 +109,24 @@ fn appearances(puzzle: Puzzle, word: Word) -> Int {
   ends.size
 }
 
+fn without_conflicts(take request: Request) -> Request {
+  while conflicts.nested_words(request.words).first() is some(nesting) {
+    request.words.retain(word => word != nesting.inner)
+  }
+
+  for nesting in conflicts.nested_bans(request.banned, request.words) {
+    request.banned.retain(word => word != nesting.inner)
+  }
+
+  request
+}
+
+fn expect_rules_kept(puzzle: Puzzle, request: Request, message: Str) {
+  expect puzzle.grid.gaps().is_empty() and leftovers(puzzle, request).starts_with(message)
+  expect request.words.all(word => appearances(puzzle, word) == 1)
+  expect request.banned.all(word => appearances(puzzle, word) == 0)
+}
+
 test "any list without conflicts gets a puzzle that keeps the rules" (
   listed: [Spelling; 4],
   banned: List<Spelling>,
@@ -118,19 +136,9 @@ test "any list without conflicts gets a puzzle that keeps the rules" (
   seed: Int,
 ) {
   message = "XYZ".repeat(9).first_bytes(Int(message_size) % 27)
-  var request = request_for(list_of(listed), list_of(banned), [direction] + more, message)
-  while conflicts.nested_words(request.words).first() is some(nesting) {
-    request.words.retain(word => word != nesting.inner)
-  }
-
-  for nesting in conflicts.nested_bans(request.banned, request.words) {
-    request.banned.retain(word => word != nesting.inner)
-  }
-
-  puzzle = make(request, none, seed, slight_effort)
-  expect puzzle.grid.gaps().is_empty() and leftovers(puzzle, request).starts_with(message)
-  expect request.words.all(word => appearances(puzzle, word) == 1)
-  expect request.banned.all(word => appearances(puzzle, word) == 0)
+  request =
+    without_conflicts(request_for(list_of(listed), list_of(banned), [direction] + more, message))
+  expect_rules_kept(make(request, none, seed, slight_effort), request, message)
 }
 
 // No letter may follow the decoy AB here, though a row such as ABCCCC is fine.
@@ -182,4 +190,46 @@ test "the gaps of a finished puzzle are mostly decoys, and every word has one" (
 
   gaps = leftovers(puzzle, request).size - request.message_letters().size
   expect misleading.size * 4 >= gaps * 3
+}
+
+test "every word that's crowded out is named, and no other" {
+  request = request_for("ab, cd, ef, gh, ij")
+  _ = make(request, Shape { width: 2, height: 2 }, each(1..4), slight_effort) catch e {
+    named = request.words.filter(word => e.problems.any(p => p.text().starts_with(word.spelling)))
+    expect named.size == 3 and e.problems.size == 3
+    return
+  }
+
+  panic("five words don't fit in four squares")
+}
+
+type Tight = Int where 1 <= it <= 6
+
+// Here the message has the words' own letters, and the grid may be too small for any of it. The
+// maker panics if its search breaks a rule, so this also shows that the search doesn't.
+test "a tight grid gives a puzzle that keeps the rules, or a reason" (
+  listed: [Spelling; 3],
+  banned: Spelling,
+  direction: Direction,
+  more: List<Direction>,
+  message: Spelling?,
+  width: Tight,
+  height: Tight,
+  seed: Int,
+) {
+  spelled = message.map(letters => list_of([letters]).upper_ascii()) else ""
+  request =
+    without_conflicts(request_for(list_of(listed), list_of([banned]), [direction] + more, spelled))
+  puzzle = make(request, Shape { width, height }, seed, slight_effort) catch e {
+    // With a square for every letter, the message can't be short of room.
+    if request.letter_count() + spelled.size <= width * height {
+      expect not e.problems.any(problem => problem is :message_too_long(_, _))
+    }
+
+    expect not e.problems.has(:unfillable)  // Any letter from D to Z would do.
+    return
+  }
+
+  expect puzzle.grid.shape == Shape { width, height }
+  expect_rules_kept(puzzle, request, spelled)
 }
