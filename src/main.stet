@@ -5,10 +5,31 @@ import ./maker
 import ./options { Options }
 import ./picture
 import ./printout
-import ./puzzle { Request }
+import ./puzzle { Request, keeps_the_rules }
 import ./words { Word }
 
 const byte_order_mark = "\u{feff}"
+
+// A puzzle is only printed or drawn if it keeps the rules for the lists that were read.
+claim before printout.text(puzzle, request) {
+  last read_request returned asked and asked == request and keeps_the_rules(puzzle, request)
+}
+
+claim before picture.key(puzzle, request) {
+  last read_request returned asked and asked == request and keeps_the_rules(puzzle, request)
+}
+
+claim before picture.sheet(grid, request) {
+  last read_request returned asked
+    and asked == request
+    and last maker.make returned puzzle
+    and puzzle.grid == grid
+    and keeps_the_rules(puzzle, request)
+}
+
+// No file changes until every list has been read and a puzzle has been made.
+claim before save(_, _) { read_request returned _ and maker.make returned _ }
+claim never uses files except [files.read, save]
 
 // Stops the command, with a line for each thing that the teacher has to put right.
 data Refusal { exit_code: u8, reasons: List<Text> }
@@ -71,6 +92,12 @@ fn save(path: Path, svg: Str) {
 }
 
 fn run(options: Options) {
+  // The pupils' file only ever gets the sheet, and the key only goes where the teacher asked.
+  claim before save(path, svg) {
+    (path == options.sheet?.path() and any picture.sheet returned drawn { drawn == svg })
+      or (path == options.key?.path() and any picture.key returned drawn { drawn == svg })
+  }
+
   request = read_request(options)
   puzzle = maker.make(request, options.size?.shape, options.seed) catch e {
     fail Refusal { exit_code: 1, reasons: e.problems.map(problem => problem.text()) }
