@@ -38,19 +38,40 @@ fn bad_input(reason: Str) -> Refusal { Refusal { exit_code: 2, reasons: [reason]
 
 fn lost_output(error: io.Error) -> Refusal { Refusal { exit_code: 3, reasons: ["{error}"] } }
 
-// Returns the files that saving the pictures would replace.
-fn replaced_files(options: Options) -> List<io.Stat> {
-  paths = [options.key?.path(), options.sheet?.path()].filter_map(path => path)
-  paths.filter_map(path => io.stat(path) catch e { fail lost_output(e) })
-}
+fn list_in_danger() -> Refusal { bad_input("--key or --sheet would overwrite a word list") }
 
-fn refuse_to_replace(input: io.Stat?, replaced: [io.Stat]) {
-  if input is some(file) and replaced.any(output => output.is_same_file(file)) {
-    fail bad_input("--key or --sheet would overwrite a word list")
+// A file that saving a picture would replace.
+data OldFile { path: Path, stat: io.Stat }
+
+fn replaced_files(options: Options) -> List<OldFile> {
+  paths = [options.key?.path(), options.sheet?.path()].filter_map(path => path)
+  paths.filter_map(path => OldFile { path, stat: try io.stat(path) }) catch e {
+    fail lost_output(e)
   }
 }
 
-fn read_input(path: Path?, replaced: [io.Stat]) -> List<u8> {
+fn OldFile.ends_with(self, contents: [u8]) -> Bool {
+  if @stat.kind != :file or @stat.size < contents.size { return false }
+
+  // No list can have come from a file that mustn't be read.
+  file = io.open(@path) catch io.Error { reason: :denied, .. } { return false }
+  file.read_exact(@stat.size - contents.size, contents.size) is some(tail) and tail == contents
+}
+
+fn refuse_to_replace(input: io.Stat?, replaced: [OldFile]) {
+  if input is some(file) and replaced.any(output => output.stat.is_same_file(file)) {
+    fail list_in_danger()
+  }
+}
+
+// A pipe doesn't say which file it's fed from, and nor does input that a script has begun to read.
+// So a list is also known by its text.
+fn refuse_to_replace_text(contents: [u8], replaced: [OldFile]) {
+  is_listed = replaced.any(output => output.ends_with(contents)) catch e { fail lost_output(e) }
+  if is_listed { fail list_in_danger() }
+}
+
+fn read_input(path: Path?, replaced: [OldFile]) -> List<u8> {
   if path is some(named) {
     refuse_to_replace(io.stat(named), replaced)
     return io.reader(named).read_all()
@@ -63,15 +84,18 @@ fn read_input(path: Path?, replaced: [io.Stat]) -> List<u8> {
 
 fn read_list(
   path: Path?,
-  replaced: [io.Stat],
+  replaced: [OldFile],
   parse: fn(Str) -> List<Word> fails words.NotWords,
 ) -> List<Word> {
   contents = read_input(path, replaced) catch io.Error(e) { fail bad_input("{e}") }
   text = contents.utf8() else fail bad_input("a list isn't plain text: save it as UTF-8")
-  parse(text.trim_prefix(byte_order_mark)) catch e {
+  listed = parse(text.trim_prefix(byte_order_mark)) catch e {
     reasons = e.entries.map(entry => "\"{entry}\" isn't a word that can be spelled in letters")
     fail Refusal { exit_code: 2, reasons }
   }
+
+  if not listed.is_empty() { refuse_to_replace_text(contents, replaced) }
+  listed
 }
 
 fn read_request(options: Options) -> Request {

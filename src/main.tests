@@ -110,3 +110,24 @@ test "the key is never saved where the pupils' sheet should be" with scenarios {
     expect read_file("page.svg")?.count("class=\"answer\"") == 0
   })
 }
+
+// A pipe has no name to compare, as in `cat words | wordsearch -k words`.
+test "a picture never replaces the list that was piped in" with scenarios {
+  with_tool(() => {
+    expect run_command("{each("-k", "-o")} words", input: each("cat\ntiger\nrabbit\n", "rabbit\n"))
+      == refused(2, ["--key or --sheet would overwrite a word list"])
+    expect read_file("words") == "cat\ntiger\nrabbit\n"
+  })
+}
+
+test "a picture replaces an older file" with scenarios {
+  with_tool(() => {
+    write_file("empty", "\n")
+    write_file("key.svg", each("", "old\n", "cat\ntiger\nrabbit\nand more\n"))
+    for seed in 1..=2 {
+      earlier = read_file("key.svg")
+      expect run_command("words -b empty -k key.svg --seed {seed}").exit_code == 0
+      expect read_file("key.svg") != earlier and read_file("key.svg")?.starts_with("<svg") == true
+    }
+  })
+}

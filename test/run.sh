@@ -21,3 +21,17 @@ for arguments in 'words.txt --key link.svg' '--sheet words.txt'; do
   grep -q 'would overwrite a word list' errors
   diff original.txt words.txt
 done
+
+# It's also safe when the program can't tell which file its input comes from.
+for command in \
+  'cat words.txt | "$PROGRAM" --key words.txt' \
+  '"$PROGRAM" --key words.txt <> words.txt' \
+  '{ read -r title; "$PROGRAM" --sheet words.txt; } < words.txt' \
+  'echo dog > dog.txt; cat words.txt | "$PROGRAM" dog.txt --banned /dev/stdin --key words.txt'
+do
+  code=0
+  sh -c "$command" 2> errors || code=$?
+  test "$code" = 2
+  grep -q 'would overwrite a word list' errors
+  diff original.txt words.txt
+done
