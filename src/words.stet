@@ -11,7 +11,7 @@ pub data NotWords { entries: List<Text> }
 
 // Reads a spelling list, whose words are separated by line breaks, commas or tabs.
 pub fn parse_spelling_list(text: Str) -> List<Word> {
-  parse_entries(unicode.split_where(text, c => c is '\n' | '\r' | ',' | '\t'))
+  parse_entries(unicode.split_where(text, c => is_line_break(c) or c is ',' | '\t'))
 }
 
 // Spaces separate banned words too. If "darn heck" were one entry, neither word would be kept out,
@@ -56,3 +56,5 @@ fn parse(spelling: Str, is_left_out: fn(Char) -> Bool) -> Word? {
 fn capitalize(text: Str) -> Text { unicode.nfc(unicode.upper(unicode.words(text).join(" "))) }
 
 fn is_joiner(c: Char) -> Bool { c is ' ' | '-' | '\'' | '’' | '.' }
+
+fn is_line_break(c: Char) -> Bool { c is '\n'..='\r' | '\u{85}' | '\u{2028}' | '\u{2029}' }

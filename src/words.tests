@@ -5,6 +5,12 @@ test "line breaks, commas and tabs separate words" {
   expect spellings(words) == ["CAT", "DOG", "BIRD", "FISH", "ANT"]
 }
 
+// A word processor may end its lines with any of these. Taken as spaces, they'd run words together.
+test "so do the rarer line breaks" {
+  line_break = each("\u{b}", "\u{c}", "\u{85}", "\u{2028}", "\u{2029}")
+  expect spellings(parse_spelling_list("cat{line_break}dog")) == ["CAT", "DOG"]
+}
+
 test "only a word's letters go in the grid" {
   expect parse_spelling_list("ice  cream\ndon’t") == [
     Word { spelling: "ICE CREAM", letters: "ICECREAM".char_list() },
