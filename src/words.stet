@@ -29,8 +29,33 @@ pub fn parse_message(text: Str) -> Word? {
 }
 
 fn parse_entries(entries: [Str]) -> List<Word> {
+  // No entry is dropped in silence: unless it's blank, it becomes a word or the list is refused.
+  claim if succeeds {
+    every entry in entries {
+      capitalize(entry).is_empty() or any word in result { word.spelling == capitalize(entry) }
+    }
+  }
+
+  // Each word comes from an entry, and has every character of its spelling but the joiners.
+  claim if succeeds {
+    every word in result {
+      word.letters == word.spelling.char_list().filter(c => not is_joiner(c))
+        and any entry in entries { word.spelling == capitalize(entry) }
+    }
+  }
+
+  claim if fails NotWords(e) { e.entries.size > 0 }
+
   var words = List<Word>(), seen = Set<Text>(), rejected = List<Text>()
-  for entry in entries {
+  for at, entry in entries {
+    invariant every done in entries[..at] {
+      capitalize(done).is_empty() or seen.has(capitalize(done))
+    }
+
+    invariant every known in seen {
+      not rejected.is_empty() or any word in words { word.spelling == known }
+    }
+
     spelling = capitalize(entry)
     if spelling.is_empty() or seen.has(spelling) { continue }
     seen.add(spelling)

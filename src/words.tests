@@ -41,3 +41,31 @@ test "any text gives words of letters, or names an entry" (text: Text) {
 
   expect words.all(word => word.letters.all(c => unicode.is_letter(c)))
 }
+
+// Says what a parser makes of a character that stands between two letters.
+fn fate(c: Char, parser: fn(Str) -> List<Word> fails NotWords) -> Str {
+  words = parser("a{c}b") catch _ { return "refused" }
+  match words.map(word => Text.from_chars(word.letters)) {
+    ["A", "B"] => "separates"
+    ["AB"] => "left out"
+    [letters] if letters == "A{c}B".upper_ascii() => "kept"
+    else => "garbled"
+  }
+}
+
+test "each ASCII character is kept, left out, a separator or refused" {
+  for code in 0..128 {
+    c = Char(u8(code))
+    expected = match c {
+      'a'..='z' | 'A'..='Z' => "kept"
+      ' ' | '-' | '\'' | '.' => "left out"
+      ',' | '\t' | '\n' | '\u{b}' | '\u{c}' | '\r' => "separates"
+      else => "refused"
+    }
+
+    expect fate(c, parse_spelling_list) == expected
+    expect fate(c, parse_banned_list) == if c == ' ' { "separates" } else { expected }
+  }
+}
+
+expect fate('\u{a0}', parse_banned_list) == "separates"
