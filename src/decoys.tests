@@ -40,3 +40,13 @@ test "a decoy isn't planted where a letter that's there would finish it" {
 
 expect with_decoys("CAT  ", request_for("cat", banned: "tc", directions: [:right]))
   == grid_of("CAT  ")
+
+test "the last words of a long list get decoys too" {
+  alphabet = "ABCDEFGHIJKLMNOPQRST".char_list()
+  list = alphabet.flat_map(letter => ["X{letter}UV", "Y{letter}UV"]).join(",")
+  request = request_for(list, directions: [:right])
+  var grid = grid_of("        " + empty_row.repeat(39)), rng = random.new(1)
+  planted = plant(edit grid, request, Watchlist(request), edit rng)
+  expect request.words.size > words_per_gap
+  for word in 0..request.words.size { expect planted.any(decoy => decoy.word == word) }
+}

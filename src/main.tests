@@ -52,6 +52,7 @@ test "the size and the directions are obeyed" with scenarios {
     expect run_command("-s 3x1 -d left", input: "cat").stdout == "T A C\n\nCAT\n\nWords run left.\n"
     expect run_command("-s 1x3 -d down", input: "cat").stdout
       == "C\nA\nT\n\nCAT\n\nWords run down.\n"
+    expect run_command("words").stdout.ends_with("Words run right, down or down-right.\n")
     expect run_command("words -s 5")
       == refused(1, ["RABBIT won't fit: it's too long for the 5x5 grid"])
     expect run_command("words {each("-s 0", "-d sideways")}").exit_code == 2
@@ -108,6 +109,15 @@ test "the key is never saved where the pupils' sheet should be" with scenarios {
     expect run_command("words -o page.svg -k ./page.svg")
       == refused(2, ["the key would overwrite the sheet, so it wasn't saved"])
     expect read_file("page.svg")?.count("class=\"answer\"") == 0
+  })
+}
+
+test "a picture never replaces a banned list that has no words yet" with scenarios {
+  with_tool(() => {
+    write_file("rude", "\n")
+    expect run_command("words -b rude -k rude")
+      == refused(2, ["--key or --sheet would overwrite a word list"])
+    expect read_file("rude") == "\n"
   })
 }
 

@@ -233,3 +233,21 @@ test "a tight grid gives a puzzle that keeps the rules, or a reason" (
   expect puzzle.grid.shape == Shape { width, height }
   expect_rules_kept(puzzle, request, spelled)
 }
+
+// No two different letters of A, B and C may touch, so the filler meets many dead ends.
+test "the message stays as it is when the filler beside it has to change" {
+  banned = "ab ac bc d e f g h i j k l m n o p q r s t u v w x y z"
+  request = request_for("é", banned, message: "aaa")
+  puzzle = make(request, Shape { width: 4, height: 3 }, each(0..20), slight_effort)
+  expect_rules_kept(puzzle, request, "AAA")
+}
+
+test "the banned word that a message spells is the one that's named" {
+  expect problems_with(request_for("cat, dog", banned: "q, z", message: "zoo"), 4, 4)
+    == ["the message spells Z in every arrangement that was tried"]
+}
+
+test "an answer breaks up the message, if that costs no crossing" {
+  request = request_for("cat", directions: [:right], message: "Good")
+  expect make(request, Shape { width: 7, height: 1 }, each(1..5)).grid == grid_of("GOCATOD")
+}

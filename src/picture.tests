@@ -112,9 +112,10 @@ fn expect_all_legible(view: View) {
   for i, mark in view.marks {
     // A loop is turned, and stays close to its letters.
     if mark.get("class") != "answer" { expect view.area.holds(mark.area()) }
+    area = mark.area()
+    expect area.left < area.right and area.top < area.bottom
     if not mark.is_text { continue }
 
-    area = mark.area()
     expect area.bottom - area.top >= 10.0 and mark.is_opaque() and mark.get("fill") != "#fff"
     expect not view.marks[i + 1..].any(later => later.is_opaque() and later.area().overlaps(area))
   }
@@ -147,6 +148,13 @@ fn expect_right_key(scene: Scene) {
   expect loops.all(mark => colors.has(mark.get("stroke")) and mark.get("stroke-width") != "0")
   expect view.where_set("class", "message").map(mark => squares_inside(mark, letters, grid))
     == scene.message_squares.map(square => Set.of([square]))
+  expect view.where_set("class", "message").all(mark => mark.is_opaque())
+  expect view.marks.any(mark => mark.text == "Word Search Key")
+  for mark in loops {
+    expect view.where_set("fill", mark.get("stroke"))
+      .any(entry => entry.is_text and entry.text == mark.text)
+  }
+
   expect_lists(view, letters, scene.request, shows_message: true)
   expect_all_legible(view)
 }
@@ -164,6 +172,7 @@ fn expect_right_sheet(scene: Scene) {
 
   styles = letters.map(mark => mark.attributes.filter((name, _) => name != "x" and name != "y"))
   expect styles.all(style => style == styles[0])
+  expect view.marks.any(mark => mark.text == "Word Search")
   expect_lists(view, letters, scene.request, shows_message: false)
   expect_all_legible(view)
 }

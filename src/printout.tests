@@ -20,3 +20,13 @@ expect directions_hint(Direction.all) == "Words run in any direction."
 
 expect in_columns(["A", "BBB", "CC"], 10) == ["A    BBB", "CC"]
 expect in_columns(["LONGEST", "A"], 4) == ["LONGEST", "A"]
+
+expect request_for("", message: "Très bien, all!").message.map(message => masked(message))
+  == "_ _ _ _   _ _ _ _ ,   _ _ _ !"
+
+test "the hint names seven directions, whichever is left out" {
+  left_out = each(Direction.all)
+  allowed = Direction.all.filter(direction => direction != left_out)
+  named = directions_hint(allowed).words().map(word => Text(word.trim_chars(ascii_set(",."))))
+  expect Direction.all.filter(direction => named.has(direction.label())) == allowed
+}

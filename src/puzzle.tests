@@ -52,3 +52,8 @@ test "the leftover letters have to begin with the whole message" {
 test "a leftover square that's empty isn't skipped" {
   expect not accepts("CAT/H I", [spot(0, 0, :right)], request_for("cat", message: "hi"))
 }
+
+test "a square where three words meet is one crossing" {
+  answers = [spot(0, 0, :right), spot(0, 0, :down), spot(0, 0, :down_right)]
+  expect Puzzle { grid: grid_of("AT/NS"), answers }.crossings(request_for("at, an, as")) == 1
+}

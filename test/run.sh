@@ -35,3 +35,18 @@ do
   grep -q 'would overwrite a word list' errors
   diff original.txt words.txt
 done
+
+# A redirected list is known by its file, before any of it is read.
+echo '1. cat' > numbered.txt
+code=0
+"$PROGRAM" --key numbered.txt < numbered.txt 2> errors || code=$?
+test "$code" = 2
+grep -q 'would overwrite a word list' errors
+
+# A puzzle that can't be printed isn't lost in silence.
+if [ -w /dev/full ]; then
+  code=0
+  "$PROGRAM" words.txt > /dev/full 2> errors || code=$?
+  test "$code" = 3
+  grep -q 'the disk is full' errors
+fi
