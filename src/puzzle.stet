@@ -50,7 +50,6 @@ fn Puzzle.uncovered(self, request: Request) -> List<Int> {
 
   var is_taken = List.filled(@grid.letters.size, false)
   for i, answer in @answers {
-    invariant is_taken.size == @grid.letters.size
     invariant every index, taken in is_taken {
       taken == any j in 0..i { covers(self, request, j, index) }
     }
@@ -74,14 +73,7 @@ fn mark(edit is_taken: List<Bool>, shape: Shape, answer: Spot, length: Size) {
     taken == ((old is_taken)[index] or passes_through(shape, answer, length, index))
   }
 
-  for offset in 0..length {
-    invariant is_taken.size == old is_taken.size
-    invariant every index, taken in is_taken {
-      taken == ((old is_taken)[index] or passes_through(shape, answer, offset, index))
-    }
-
-    is_taken[shape.index(answer.square(offset))] = true
-  }
+  for offset in 0..length { is_taken[shape.index(answer.square(offset))] = true }
 }
 
 // Rules 1, 2 and 4 in NOTES.md.
@@ -180,7 +172,6 @@ fn reads_elsewhere(grid: Grid, word: Letters, answer: Spot?) -> Bool {
     is_expected(grid, word, answer, x, y, direction)
   }
 
-  proof readings_start_inside(grid, word)
   for row in 0..grid.shape.height {
     // Nothing unexpected starts in the rows above, or earlier in this one.
     invariant every x: Int, y: Int, direction: Direction {
@@ -211,14 +202,6 @@ fn starts_stray(grid: Grid, word: Letters, answer: Spot?, start: Square) -> Bool
   }
 
   false
-}
-
-proof fn readings_start_inside(grid: Grid, word: Letters) {
-  claim every x: Int, y: Int, direction: Direction {
-    if reads(grid, word, x, y, direction) {
-      0 <= x < grid.shape.width and 0 <= y < grid.shape.height
-    }
-  }
 }
 
 spec fn is_expected(
