@@ -36,12 +36,25 @@ Twenty words take about two seconds, and so do a thousand. Ten thousand take two
 **Checked on every run,** before anything is printed or saved:
 - Each listed word reads in exactly one place, counting all eight directions, and runs in an allowed one. A palindrome counts once.
 - No banned word reads in any of the eight directions.
-- The leftover letters begin with the message.
+- The leftover letters begin with the whole message.
 
-**Proved:**
-- A grid that passes that check keeps the first two rules, and the maker returns no other grid. The message's check is only tested.
-- The test for words inside words finds every listed or banned word that lies inside another listed word, forwards or backwards, and no other. Printing their names is only tested.
+If that check ever failed, the command would stop with a panic. That the search passes it is only tested.
 
-**Only tested:** reading the lists, finding a puzzle at all, naming words that won't fit, the number of crossings, the decoys, the printed text, the pictures, and that a list is never overwritten. test/solve.py solves the built program's puzzles by itself and compares its answers with the key's loops.
+**Proved,** for runs that end without a panic:
+
+| What's proved | Where the proof stops |
+|-|-|
+| The check accepts a puzzle exactly when it keeps those three rules. Only such a puzzle, for the lists as they were read, is given to the code that prints and draws. | What that code writes is only tested, and so is which way each direction's name points. |
+| If a listed or a banned word lies inside another listed word, forwards or backwards, no puzzle is made, and every such word is reported. So is every word that's too long for `--size` in all the allowed directions. No word is reported in these ways unless it's true, and a refusal always has a reason. | Printing the names is only tested. |
+| When the search ends with words left out, its list of crowded-out words has just those. | That the list reaches you is only tested. Such a word may still fit in some arrangement that wasn't tried. |
+| Each entry of a list becomes a word, unless it's blank or the list is refused. | Splitting a file into entries, capitalizing them and choosing which characters stay out of the grid are only tested. So is reading the message. |
+| The squares that the key is given to highlight are the first leftover ones, one for each letter of the message. | Drawing the highlights is only tested. |
+| No file changes until the lists have been read and a puzzle has been made. Then only the sheet is saved to `--sheet`, and only the key to `--key`. | That those aren't the same file, or one of your lists, is checked on every run, by code that's only tested. |
+
+**Only tested:** finding a puzzle at all, the number of crossings, the decoys, the filler, the options, the printed text and the pictures.
+- The picture tests read each SVG back. They check that every loop and highlight surrounds the right letters, that the sheet marks none, that both have the word list, and that no text is cut off or covered. Text widths there are estimates, and no test uses a browser.
+- test/solve.py solves the built program's puzzles by itself, and compares its answers with the key.
+
+A list that's changed on its way through a pipe, as by `sort`, can't be recognized, so don't name its file in `--key` or `--sheet`.
 
 The search isn't exhaustive. In a very tight grid, another `--seed` may fit a word that this one didn't.

@@ -116,7 +116,7 @@ fn save(path: Path, svg: Str) {
 }
 
 fn run(options: Options) {
-  // The pupils' file only ever gets the sheet, and the key only goes where the teacher asked.
+  // Each picture only goes to its own option's path. That two paths aren't one file is only tested.
   claim before save(path, svg) {
     (path == options.sheet?.path() and any picture.sheet returned drawn { drawn == svg })
       or (path == options.key?.path() and any picture.key returned drawn { drawn == svg })
