@@ -141,3 +141,20 @@ test "a picture replaces an older file" with scenarios {
     }
   })
 }
+
+test "a picture never replaces a list that was sorted on its way in" with scenarios {
+  with_tool(() => {
+    expect run_command("-k words", input: "cat\nrabbit\ntiger\n").exit_code == 2
+    expect read_file("words") == "cat\ntiger\nrabbit\n"
+  })
+}
+
+// The shell makes this command of `wordsearch -k week*`.
+test "a picture never replaces another week's list" with scenarios {
+  with_tool(() => {
+    write_file("week1", "frog\npond\n")
+    write_file("week2", "star\nmoon\n")
+    expect run_command("-k week1 week2").exit_code == 2
+    expect read_file("week1") == "frog\npond\n"
+  })
+}
