@@ -158,3 +158,31 @@ test "a picture never replaces another week's list" with scenarios {
     expect read_file("week1") == "frog\npond\n"
   })
 }
+
+type Animal = cat | tiger | rabbit | frog
+type Separator = line | comma | number
+
+fn list_of(animals: [Animal], separator: Separator) -> Text {
+  animals
+    .map(animal => match separator {
+      :line => "{animal.name}\n"
+      :comma => "{animal.name}, "
+      :number => "1. {animal.name}\n"  // The teacher has to strip the numbers on the way in.
+    })
+    .join("")
+}
+
+test "a list survives any command, whether or not it's the one that was read" (
+  kept: [Animal; 2],
+  separator: Separator,
+  piped: Animal,
+) with scenarios {
+  with_tool(() => {
+    write_file("kept", list_of(kept, separator))
+    source = each("", "words", "words -b kept")
+    outputs = each("-k kept", "-o kept", "-o new.svg -k kept", "-o kept -k new.svg")
+    result = run_command("{source} {outputs}", input: piped.name)
+    expect read_file("kept") == list_of(kept, separator)
+    expect result.exit_code == 2 and read_file("new.svg") is none
+  })
+}
