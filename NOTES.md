@@ -5,7 +5,6 @@
 - **Does "exactly once" count directions that aren't allowed?** We assume so, since a pupil may circle a word whichever way it reads. So RAT lies inside STAR, and WAS and SAW can't share a puzzle, even one that only runs right and down.
 - **What if the message is shorter than the gaps?** We assume that it takes the first gaps in reading order, and that decoys take the rest.
 - **Is É the same letter as E?** We assume not, since this is a spelling list. So banning a word doesn't ban its accented look-alikes.
-- **Should a picture only ever replace another picture?** We assume not. So rule 6 covers the lists that this command is given. Last week's list, or one that's changed on its way through a pipe, as by `sort`, is replaced if `--key` or `--sheet` names it.
 
 ## Rules that must always hold
 1. Each of my words is in the grid exactly once, and runs in a direction that I allowed. A palindrome counts once.
@@ -25,4 +24,4 @@
 - A crossing is a square where words on different lines meet. Words may also overlap end to end, which isn't counted.
 - A decoy has at least two letters and runs in an allowed direction. A gap that no decoy covers gets a letter from the words, or failing that, one from A to Z.
 - The puzzle goes to standard output, and its size and crossings to standard error.
-- Saving a picture replaces an older file of that name, unless that file is one of the lists or ends with a list's whole text, as after `cat list | wordsearch`. If the key and the sheet are given the same file, it gets the sheet, and the command fails.
+- A picture only replaces an empty file, or an older picture that begins with `<svg `. Any other file may be a word list, so the command refuses. If the key and the sheet are given the same file, it gets the sheet, and the command fails.

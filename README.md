@@ -8,7 +8,7 @@ Build it with `stet release -o out/wordsearch`. Then:
       --directions right,down,down-right,up-right --message "Hop to it!" \
       --sheet sheet.svg --key key.svg
 
-Open the pictures in a browser to print them.
+Open the pictures in a browser to print them. They replace older pictures of the same names, but never a word list.
 
 | Option | What it does |
 |-|-|
@@ -49,12 +49,10 @@ If that check ever failed, the command would stop with a panic. That the search 
 | When the search ends with words left out, its list of crowded-out words has just those. | That the list reaches you is only tested. Such a word may still fit in some arrangement that wasn't tried. |
 | Each entry of a list becomes a word, unless it's blank or the list is refused. | Splitting a file into entries, capitalizing them and choosing which characters stay out of the grid are only tested. So is reading the message. |
 | The squares that the key is given to highlight are the first leftover ones, one for each letter of the message. | Drawing the highlights is only tested. |
-| No file changes until the lists have been read and a puzzle has been made. Then only the sheet is saved to `--sheet`, and only the key to `--key`. | That those aren't the same file, or one of your lists, is checked on every run, by code that's only tested. |
+| No file changes until the lists have been read and a puzzle has been made. Then only the sheet is saved to `--sheet`, and only the key to `--key`, each just after a check of what it would replace. | That check, which lets through only an older picture or an empty file, is only tested. So are the check that the two aren't one file, and writing the bytes. |
 
 **Only tested:** finding a puzzle at all, the number of crossings, the decoys, the filler, the options, the printed text and the pictures.
 - The picture tests read each SVG back. They check that every loop and highlight surrounds the right letters, that the sheet marks none, that both have the word list, and that no text is cut off or covered. Text widths there are estimates, and no test uses a browser.
 - test/solve.py solves the built program's puzzles by itself, and compares its answers with the key.
-
-A list that's changed on its way through a pipe, as by `sort`, can't be recognized, so don't name its file in `--key` or `--sheet`.
 
 The search isn't exhaustive. In a very tight grid, another `--seed` may fit a word that this one didn't.

@@ -38,72 +38,50 @@ fn bad_input(reason: Str) -> Refusal { Refusal { exit_code: 2, reasons: [reason]
 
 fn lost_output(error: io.Error) -> Refusal { Refusal { exit_code: 3, reasons: ["{error}"] } }
 
-fn list_in_danger() -> Refusal { bad_input("--key or --sheet would overwrite a word list") }
+fn list_in_danger(path: Path) -> Refusal {
+  bad_input("\"{path}\" may be a word list, so no picture is saved over it")
+}
 
-// A file that saving a picture would replace.
-data OldFile { path: Path, stat: io.Stat }
-
-fn replaced_files(options: Options) -> List<OldFile> {
-  paths = [options.key?.path(), options.sheet?.path()].filter_map(path => path)
-  paths.filter_map(path => OldFile { path, stat: try io.stat(path) }) catch e {
+// A list can't be known by its name or its text, since it may be another week's, or have been
+// changed in a pipe. So the only text that a picture may replace is another picture.
+fn is_replaceable(path: Path) -> Bool {
+  {
+    stat = io.stat(path) else return true
+    if stat.kind != :file or stat.size == 0 { return true }
+    io.open(path).read_exact(0, picture.opening.size) is some(start)
+      and start == picture.opening.bytes
+  } catch e {
     fail lost_output(e)
   }
 }
 
-fn OldFile.ends_with(self, contents: [u8]) -> Bool {
-  if @stat.kind != :file or @stat.size < contents.size { return false }
+// This looks at both paths before anything is read, so that a slip in one doesn't change the other.
+fn refuse_to_replace_lists(options: Options) {
+  for path in [options.key?.path(), options.sheet?.path()].filter_map(path => path) {
+    if not is_replaceable(path) { fail list_in_danger(path) }
 
-  // No list can have come from a file that mustn't be read.
-  file = io.open(@path) catch io.Error { reason: :denied, .. } { return false }
-  file.read_exact(@stat.size - contents.size, contents.size) is some(tail) and tail == contents
-}
+    // An empty file is still a list if it's given as one.
+    is_list = options.banned.any(file => io.is_same_file(file.path(), path)) catch e {
+      fail bad_input("{e}")
+    }
 
-fn refuse_to_replace(input: io.Stat?, replaced: [OldFile]) {
-  if input is some(file) and replaced.any(output => output.stat.is_same_file(file)) {
-    fail list_in_danger()
+    if is_list { fail list_in_danger(path) }
   }
 }
 
-// A pipe doesn't say which file it's fed from, and nor does input that a script has begun to read.
-// So a list is also known by its text.
-fn refuse_to_replace_text(contents: [u8], replaced: [OldFile]) {
-  is_listed = replaced.any(output => output.ends_with(contents)) catch e { fail lost_output(e) }
-  if is_listed { fail list_in_danger() }
-}
-
-fn read_input(path: Path?, replaced: [OldFile]) -> List<u8> {
-  if path is some(named) {
-    refuse_to_replace(io.stat(named), replaced)
-    return io.reader(named).read_all()
-  }
-
-  redirected = io.open_stdin() else return io.read_stdin()
-  refuse_to_replace(redirected.stat(), replaced)
-  redirected.read_all()
-}
-
-fn read_list(
-  path: Path?,
-  replaced: [OldFile],
-  parse: fn(Str) -> List<Word> fails words.NotWords,
-) -> List<Word> {
-  contents = read_input(path, replaced) catch io.Error(e) { fail bad_input("{e}") }
+fn read_list(path: Path?, parse: fn(Str) -> List<Word> fails words.NotWords) -> List<Word> {
+  contents = io.reader_or_stdin(path).read_all() catch e { fail bad_input("{e}") }
   text = contents.utf8() else fail bad_input("a list isn't plain text: save it as UTF-8")
-  listed = parse(text.trim_prefix(byte_order_mark)) catch e {
+  parse(text.trim_prefix(byte_order_mark)) catch e {
     reasons = e.entries.map(entry => "\"{entry}\" isn't a word that can be spelled in letters")
     fail Refusal { exit_code: 2, reasons }
   }
-
-  if not listed.is_empty() { refuse_to_replace_text(contents, replaced) }
-  listed
 }
 
 fn read_request(options: Options) -> Request {
-  replaced = replaced_files(options)
-  listed = read_list(options.words?.path(), replaced, words.parse_spelling_list)
+  listed = read_list(options.words?.path(), words.parse_spelling_list)
   if listed.is_empty() { fail bad_input("the spelling list has no words") }
-  banned =
-    options.banned.flat_map(file => read_list(file.path(), replaced, words.parse_banned_list))
+  banned = options.banned.flat_map(file => read_list(file.path(), words.parse_banned_list))
   message = words.parse_message(options.message) catch _ {
     fail bad_input("the message has to be spelled in letters, with no digits")
   }
@@ -112,6 +90,11 @@ fn read_request(options: Options) -> Request {
 }
 
 fn save(path: Path, svg: Str) {
+  claim before io.save_or_print(out, _) { out == path and last is_replaceable(path) returned true }
+  claim never uses files except [files.read, io.save_or_print]
+
+  // A list may have been put here since the command began, as by `tee`.
+  if not is_replaceable(path) { fail list_in_danger(path) }
   io.save_or_print(path, add => add(svg)) catch e { fail lost_output(e) }
 }
 
@@ -122,6 +105,7 @@ fn run(options: Options) {
       or (path == options.key?.path() and any picture.key returned drawn { drawn == svg })
   }
 
+  refuse_to_replace_lists(options)
   request = read_request(options)
   puzzle = maker.make(request, options.size?.shape, options.seed) catch e {
     fail Refusal { exit_code: 1, reasons: e.problems.map(problem => problem.text()) }

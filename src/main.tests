@@ -9,6 +9,10 @@ fn refused(exit_code: u8, reasons: [Str]) -> CommandResult {
   CommandResult { exit_code, stderr: reasons.map(reason => "wordsearch: {reason}\n").join("") }
 }
 
+fn spared(list: Str) -> CommandResult {
+  refused(2, ["\"{list}\" may be a word list, so no picture is saved over it"])
+}
+
 test "the list comes from a file or from standard input" with scenarios {
   with_tool(() => {
     expect run_command("words").stdout.contains("RABBIT")
@@ -98,8 +102,8 @@ test "the key and the sheet are saved, but not for a list that's refused" with s
 test "a picture never replaces a word list" with scenarios {
   with_tool(() => {
     write_file("rude", "darn")
-    expect run_command("words -b rude {each("-k", "-o")} {each("./words", "rude")}")
-      == refused(2, ["--key or --sheet would overwrite a word list"])
+    list = each("./words", "rude")
+    expect run_command("words -b rude {each("-k", "-o")} {list}") == spared(list)
     expect read_file("words") == "cat\ntiger\nrabbit\n" and read_file("rude") == "darn"
   })
 }
@@ -114,10 +118,10 @@ test "the key is never saved where the pupils' sheet should be" with scenarios {
 
 test "a picture never replaces a banned list that has no words yet" with scenarios {
   with_tool(() => {
-    write_file("rude", "\n")
-    expect run_command("words -b rude -k rude")
-      == refused(2, ["--key or --sheet would overwrite a word list"])
-    expect read_file("rude") == "\n"
+    contents = each("", "\n")
+    write_file("rude", contents)
+    expect run_command("words -b rude -k rude") == spared("rude")
+    expect read_file("rude") == contents
   })
 }
 
@@ -125,20 +129,29 @@ test "a picture never replaces a banned list that has no words yet" with scenari
 test "a picture never replaces the list that was piped in" with scenarios {
   with_tool(() => {
     expect run_command("{each("-k", "-o")} words", input: each("cat\ntiger\nrabbit\n", "rabbit\n"))
-      == refused(2, ["--key or --sheet would overwrite a word list"])
+      == spared("words")
     expect read_file("words") == "cat\ntiger\nrabbit\n"
   })
 }
 
-test "a picture replaces an older file" with scenarios {
+test "a picture replaces an empty file or an older picture" with scenarios {
   with_tool(() => {
     write_file("empty", "\n")
-    write_file("key.svg", each("", "old\n", "cat\ntiger\nrabbit\nand more\n"))
+    write_file("key.svg", each("", "<svg width=\"1\"/>\n"))
     for seed in 1..=2 {
       earlier = read_file("key.svg")
       expect run_command("words -b empty -k key.svg --seed {seed}").exit_code == 0
       expect read_file("key.svg") != earlier and read_file("key.svg")?.starts_with("<svg") == true
     }
+  })
+}
+
+test "a picture replaces nothing else" with scenarios {
+  with_tool(() => {
+    contents = each("old\n", "cat\ntiger\nrabbit\nand more\n", "<", "<ul><li>cat</li></ul>")
+    write_file("key.svg", contents)
+    expect run_command("words -k key.svg") == spared("key.svg")
+    expect read_file("key.svg") == contents
   })
 }
 

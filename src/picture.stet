@@ -7,6 +7,9 @@ import ./printout
 import ./puzzle { Puzzle, Request }
 import ./words { Word }
 
+// Every picture begins with this.
+pub const opening = "<svg "
+
 const square_size = 40
 const margin = 48
 const min_content_width = 600

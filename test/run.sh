@@ -18,13 +18,14 @@ for arguments in 'words.txt --key link.svg' '--sheet words.txt'; do
   code=0
   "$PROGRAM" $arguments < words.txt 2> errors || code=$?
   test "$code" = 2
-  grep -q 'would overwrite a word list' errors
+  grep -q 'may be a word list' errors
   diff original.txt words.txt
 done
 
 # It's also safe when the program can't tell which file its input comes from.
 for command in \
   'cat words.txt | "$PROGRAM" --key words.txt' \
+  'sort -r words.txt | "$PROGRAM" --key words.txt' \
   '"$PROGRAM" --key words.txt <> words.txt' \
   '{ read -r title; "$PROGRAM" --sheet words.txt; } < words.txt' \
   'echo dog > dog.txt; cat words.txt | "$PROGRAM" dog.txt --banned /dev/stdin --key words.txt'
@@ -32,16 +33,27 @@ do
   code=0
   sh -c "$command" 2> errors || code=$?
   test "$code" = 2
-  grep -q 'would overwrite a word list' errors
+  grep -q 'may be a word list' errors
   diff original.txt words.txt
 done
 
-# A redirected list is known by its file, before any of it is read.
+# A list is protected before any of it is read.
 echo '1. cat' > numbered.txt
 code=0
 "$PROGRAM" --key numbered.txt < numbered.txt 2> errors || code=$?
 test "$code" = 2
-grep -q 'would overwrite a word list' errors
+grep -q 'may be a word list' errors
+
+# So is one that's written while the program waits for its input. The blank lines overfill the pipe,
+# so the copy isn't made until the program has begun to read.
+code=0
+{ yes '' | head -n 2000000; cp words.txt late.txt; cat words.txt; } |
+  "$PROGRAM" --key late.txt 2> errors || code=$?
+test "$code" = 2
+diff original.txt late.txt
+
+# A picture can go down a pipe.
+"$PROGRAM" words.txt --key /dev/stdout | grep -c 'class="answer"' | grep -qx 2
 
 # A puzzle that can't be printed isn't lost in silence.
 if [ -w /dev/full ]; then
