@@ -199,3 +199,10 @@ test "a list survives any command, whether or not it's the one that was read" (
     expect result.exit_code == 2 and read_file("new.svg") is none
   })
 }
+
+test "two words with the same capitals are reported, and not taken for one" with scenarios {
+  with_tool(() => {
+    expect run_command("", input: "Maße, Masse, Fuß")
+      == refused(1, ["MASSE is how two different words on the list are written in capitals"])
+  })
+}
