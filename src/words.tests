@@ -69,3 +69,13 @@ test "each ASCII character is kept, left out, a separator or refused" {
 }
 
 expect fate('\u{a0}', parse_banned_list) == "separates"
+
+// In capitals, some of these turn into others, or into pairs of them.
+const small_letters = "sßſiıfﬁéeµμ".char_list()
+type SmallLetter = Int where 0 <= it < small_letters.size
+type Entry = List<SmallLetter> where 1 <= it.size <= 2
+
+test "a list in small letters has a word for each different entry" (drawn: List<Entry>) {
+  entries = drawn.map(entry => Text.from_chars(entry.map(at => small_letters[at])))
+  expect parse_spelling_list(entries.join(",")).size == Set.of(entries).size
+}
