@@ -108,7 +108,8 @@ fn run(options: Options) {
   refuse_to_replace_lists(options)
   request = read_request(options)
   puzzle = maker.make(request, options.size?.shape, options.seed) catch e {
-    fail Refusal { exit_code: 1, reasons: e.problems.map(problem => problem.text()) }
+    reasons = Set.of(e.problems.map(problem => problem.text())).keys()  // Each is only said once.
+    fail Refusal { exit_code: 1, reasons }
   }
 
   if options.sheet is some(file) { save(file.path(), picture.sheet(puzzle.grid, request)) }

@@ -25,6 +25,8 @@ pub data Impossible { problems: List<Problem> }
 
 pub fn Problem.text(self) -> Text {
   match self {
+    :nested_word(nesting) if nesting.inner == nesting.outer =>
+      "{nesting.inner.spelling} is how two different words on the list are written in capitals"
     :nested_word(nesting) => nesting.text()
     :nested_ban(nesting) => "the banned word {nesting.text()}"
     :too_long(word, shape) => "{word.spelling} won't fit: it's too long for the {shape.text()} grid"

@@ -46,19 +46,22 @@ fn parse_entries(entries: [Str]) -> List<Word> {
 
   claim if fails NotWords(e) { e.entries.size > 0 }
 
-  var words = List<Word>(), seen = Set<Text>(), rejected = List<Text>()
+  var words = List<Word>(), seen = Set<(Text, Text)>(), rejected = List<Text>()
   for at, entry in entries {
     invariant every done in entries[..at] {
-      capitalize(done).is_empty() or seen.has(capitalize(done))
+      capitalize(done).is_empty() or seen.has((capitalize(done), lowercase(done)))
     }
 
     invariant every known in seen {
-      not rejected.is_empty() or any word in words { word.spelling == known }
+      not rejected.is_empty() or any word in words { word.spelling == known.0 }
     }
 
     spelling = capitalize(entry)
-    if spelling.is_empty() or seen.has(spelling) { continue }
-    seen.add(spelling)
+
+    // Capitals alone don't show that an entry is a repeat, since Maße and Masse have the same ones.
+    cases = (spelling, lowercase(entry))
+    if spelling.is_empty() or seen.has(cases) { continue }
+    seen.add(cases)
     if parse(spelling, is_joiner) is some(word) {
       words.push(word)
     } else {
@@ -78,7 +81,11 @@ fn parse(spelling: Str, is_left_out: fn(Char) -> Bool) -> Word? {
 }
 
 // An accent may be typed apart from its letter, so this joins them to share a square.
-fn capitalize(text: Str) -> Text { unicode.nfc(unicode.upper(unicode.words(text).join(" "))) }
+fn capitalize(text: Str) -> Text { unicode.nfc(unicode.upper(tidy(text))) }
+
+fn lowercase(text: Str) -> Text { unicode.nfc(unicode.lower(tidy(text))) }
+
+fn tidy(text: Str) -> Text { unicode.words(text).join(" ") }
 
 fn is_joiner(c: Char) -> Bool { c is ' ' | '-' | '\'' | '’' | '.' }
 

@@ -23,6 +23,11 @@ test "an accented letter takes one square, however it was typed" {
 }
 
 expect spellings(parse_spelling_list("cat, dog, Cat")) == ["CAT", "DOG"]
+
+expect parse_spelling_list(
+  each("caf\u{e9}, CAFE\u{301}", "ice cream, Ice  Cream ", "οδος, ΟΔΟΣ")
+).size == 1
+
 expect spellings(parse_banned_list("darn heck,\ngo-away")) == ["DARN", "HECK", "GO-AWAY"]
 expect parse_spelling_list("1. cat, dog, --") fails NotWords { entries: ["1. cat", "--"] }
 expect parse_banned_list("darn;heck") fails NotWords { entries: ["darn;heck"] }
