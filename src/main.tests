@@ -206,3 +206,11 @@ test "two words with the same capitals are reported, and not taken for one" with
       == refused(1, ["MASSE is how two different words on the list are written in capitals"])
   })
 }
+
+test "a banned word is kept out if it's typed with a modifier apostrophe" with scenarios {
+  with_tool(() => {
+    write_file("rude", "he\u{2bc}ll")
+    expect run_command("-b rude", input: "shell")
+      == refused(1, ["the banned word HE’LL lies inside SHELL"])
+  })
+}
