@@ -84,3 +84,12 @@ test "a list in small letters has a word for each different entry" (drawn: List<
   entries = drawn.map(entry => Text.from_chars(entry.map(at => small_letters[at])))
   expect parse_spelling_list(entries.join(",")).size == Set.of(entries).size
 }
+
+test "no apostrophe or hyphen gets a square, however it was typed" {
+  mark = each("'", "\u{2018}", "\u{2019}", "\u{2bc}", "-", "\u{2010}", "\u{2011}")
+  typed = each("{mark}tis", "ti{mark}s", "tis{mark}")
+  words = each(parse_spelling_list(typed), parse_banned_list(typed), [
+    parse_message(typed) else panic("it isn't blank"),
+  ])
+  expect words.map(word => Text.from_chars(word.letters)) == ["TIS"]
+}
