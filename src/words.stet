@@ -80,13 +80,18 @@ fn parse(spelling: Str, is_left_out: fn(Char) -> Bool) -> Word? {
   Word { spelling, letters: try Letters.of(kept) }
 }
 
-// An accent may be typed apart from its letter, so this joins them to share a square.
-fn capitalize(text: Str) -> Text { unicode.nfc(unicode.upper(tidy(text))) }
+// An accent may be typed apart from its letter, so this joins them to share a square. It also
+// replaces the modifier apostrophe, which Unicode counts as a letter.
+fn capitalize(text: Str) -> Text {
+  unicode.nfc(unicode.upper(tidy(text))).replace("\u{2bc}", "’")
+}
 
 fn lowercase(text: Str) -> Text { unicode.nfc(unicode.lower(tidy(text))) }
 
 fn tidy(text: Str) -> Text { unicode.words(text).join(" ") }
 
-fn is_joiner(c: Char) -> Bool { c is ' ' | '-' | '\'' | '’' | '.' }
+fn is_joiner(c: Char) -> Bool {
+  c is ' ' | '.' | '-' | '\u{2010}' | '\u{2011}' | '\'' | '‘' | '’'
+}
 
 fn is_line_break(c: Char) -> Bool { c is '\n'..='\r' | '\u{85}' | '\u{2028}' | '\u{2029}' }
