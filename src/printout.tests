@@ -30,3 +30,8 @@ test "the hint names seven directions, whichever is left out" {
   named = directions_hint(allowed).words().map(word => Text(word.trim_chars(ascii_set(",."))))
   expect Direction.all.filter(direction => named.has(direction.label())) == allowed
 }
+
+test "an underscore in the message isn't shown as one of its blanks" {
+  expect request_for("", message: "see_you").message.map(message => masked(message))
+    == "_ _ _   _ _ _"
+}
