@@ -1,4 +1,5 @@
 import ./samples { grid_of, request_for, spot }
+import ./words { parse_message }
 
 test "the grid comes first, and then the words as they're spelled" {
   puzzle = Puzzle { grid: grid_of("CAFÉ/ITSA"), answers: [spot(0, 0, :right), spot(0, 1, :right)] }
@@ -34,4 +35,15 @@ test "the hint names seven directions, whichever is left out" {
 test "an underscore in the message isn't shown as one of its blanks" {
   expect request_for("", message: "see_you").message.map(message => masked(message))
     == "_ _ _   _ _ _"
+}
+
+// Unicode's connectors are the underscore and its look-alikes.
+test "whatever else a message holds, pupils see one blank for each of its letters" {
+  for code in 0..0x10000 {
+    c = Char.of(u32(code)) else continue
+    some(message) = (parse_message("a{c}b") catch _ { continue }) else panic("it isn't blank")
+    blanks =
+      masked(message).char_list().count(mark => unicode.category(mark) is :connector_punctuation)
+    expect blanks == message.letters.size
+  }
 }
