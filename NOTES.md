@@ -19,7 +19,7 @@
 - A list entry with any other non-letter, such as `1. cat`, is refused by name. That goes for banned lists too, since skipping an entry could let its word through.
 - Lists are UTF-8, with or without a byte-order mark.
 - A word that's listed twice is hidden once. Two spellings of the same letters, such as ITS and IT'S, lie inside each other. So do two words with the same capitals, such as Maße and Masse.
-- A message may have any punctuation, but no digits. Pupils see a blank for each of its letters, so they know where it ends.
+- A message may have any punctuation, but no digits. Pupils see a blank for each of its letters, so they know where it ends. An underscore counts as a space.
 - A message may hold a listed or a banned word if the answers can break it up in the grid. Otherwise that word is named. A message that's too long for the grid is refused, and never cut short.
 - A crossing is a square where words on different lines meet. Words may also overlap end to end, which isn't counted.
 - A decoy has at least two letters and runs in an allowed direction. A gap that no decoy covers gets a letter from the words, or failing that, one from A to Z.

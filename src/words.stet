@@ -22,9 +22,11 @@ pub fn parse_banned_list(text: Str) -> List<Word> {
 
 // A message may have any punctuation, which stays out of the grid. A blank message is no message.
 pub fn parse_message(text: Str) -> Word? {
-  spelling = capitalize(text)
-  if spelling.is_empty() { return none }
-  parse(spelling, c => c == ' ' or unicode.is_punctuation_or_symbol(c))
+  if tidy(text).is_empty() { return none }
+
+  // An underscore becomes a space, since pupils would take it for one of the message's blanks.
+  pieces = unicode.split_where(text, c => unicode.category(c) is :connector_punctuation)
+  parse(capitalize(pieces.join(" ")), c => c == ' ' or unicode.is_punctuation_or_symbol(c))
     else fail NotWords { entries: [text] }
 }
 

@@ -36,7 +36,7 @@ expect parse_message("Well done, all!")
   == Word { spelling: "WELL DONE, ALL!", letters: "WELLDONEALL".char_list() }
 
 expect parse_message(" ") is none
-expect parse_message(each("Room 12", "!")) fails NotWords { .. }
+expect parse_message(each("Room 12", "!", "_")) fails NotWords { .. }
 
 test "any text gives words of letters, or names an entry" (text: Text) {
   words = parse_spelling_list(text) catch e {
