@@ -31,3 +31,9 @@ test "a dead end is undone" (seed: Int) {
 test "it gives up when no letter can follow the word" {
   expect filled("BB  ", request_for("bb", banned: "ab bc {all_but_abc}")) is none
 }
+
+// The list is in Cyrillic, whose В and Е look just like the Latin letters.
+test "a letter hunt doesn't seem to show its letters twice" {
+  expect filled("В     " + "/      ".repeat(9), request_for("в", banned: "е")) is some(grid)
+    and not grid.letters.any(letter => letter is 'B' | 'E')
+}
