@@ -1,3 +1,4 @@
+import unicode
 import ./grid { Direction, Spot, Square }
 import ./samples { grid_of, request_for }
 
@@ -250,4 +251,16 @@ test "the banned word that a message spells is the one that's named" {
 test "an answer breaks up the message, if that costs no crossing" {
   request = request_for("cat", directions: [:right], message: "Good")
   expect make(request, Shape { width: 7, height: 1 }, each(1..5)).grid == grid_of("GOCATOD")
+}
+
+// Short words rule out their own letters in many of the gaps, so the filler needs others.
+test "a puzzle keeps to its list's alphabet, since another's letters may look the same" (
+  listed: [Spelling; 2],
+  seed: Int,
+) {
+  [a, b, c] = each("abe", "αβε", "аве", "օսլ").char_list() else panic("there are three letters")
+  list = list_of(listed).replace("b", "{b}").replace("a", "{a}").replace("c", "{c}")
+  request = without_conflicts(request_for(list))
+  puzzle = make(request, Shape { width: 8, height: 8 }, seed, slight_effort)
+  expect puzzle.grid.letters.all(letter => unicode.script(letter) == unicode.script(a))
 }
