@@ -22,6 +22,6 @@
 - A message may have any punctuation, but no digits. Pupils see a blank for each of its letters, so they know where it ends. An underscore counts as a space.
 - A message may hold a listed or a banned word if the answers can break it up in the grid. Otherwise that word is named. A message that's too long for the grid is refused, and never cut short.
 - A crossing is a square where words on different lines meet. Words may also overlap end to end, which isn't counted.
-- A decoy has at least two letters and runs in an allowed direction. A gap that no decoy covers gets a letter from the words, or failing that, one from A to Z.
+- A decoy has at least two letters and runs in an allowed direction. A gap that no decoy covers gets a letter from the words, or failing that, one from A to Z. A list that begins in Greek, Cyrillic or Armenian gets that alphabet instead.
 - The puzzle goes to standard output, and its size and crossings to standard error.
 - A picture only replaces an empty file, or an older picture that begins with `<svg `. Any other file may be a word list, so the command refuses. If the key and the sheet are given the same file, it gets the sheet, and the command fails.

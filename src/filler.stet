@@ -1,11 +1,19 @@
 // Fills the squares that no word or decoy covers, without spelling a listed or a banned word.
 import random { Rng }
+import unicode
 import ./grid { Direction, Grid, Square, blank }
 import ./puzzle { Request }
 import ./watchlist { Watchlist }
 
-const alphabet = "ABCDEFGHIJKLMNOPQRSTUVWXYZ"
 const max_dead_ends = 2_000
+
+// These scripts have capitals that look like Latin ones, so A to Z could seem to finish a word.
+table alphabet_of(script: unicode.Script) -> Str {
+  :greek    => "ΑΒΓΔΕΖΗΘΙΚΛΜΝΞΟΠΡΣΤΥΦΧΨΩ"
+  :cyrillic => "АБВГДЕЖЗИЙКЛМНОПРСТУФХЦЧШЩЬЮЯ"
+  :armenian => "ԱԲԳԴԵԶԷԸԹԺԻԼԽԾԿՀՁՂՃՄՅՆՇՈՉՊՋՌՍՎՏՐՑՒՓՔՕՖ"
+  else      => "ABCDEFGHIJKLMNOPQRSTUVWXYZ"
+}
 
 // Only the squares in `free` may change, and a decoy there gives way if it has to. Returns false if
 // the lists rule out so much that no way to fill the gaps was found.
@@ -19,6 +27,7 @@ pub fn fill_with_letters(
   var pending = grid.gaps(), dead_ends = 0
   own_letters = request.words.flat_map(word => word.letters)
   distinct_letters = Set.of(own_letters).keys()
+  alphabet = alphabet_of(unicode.script(own_letters[0])).char_list()
   while pending.pop() is some(square) {
     // The words' own letters come first, since any others would make the answers stand out.
     if try_letters(edit grid, square, rng.sample(own_letters, 1), watchlist)
@@ -28,12 +37,7 @@ pub fn fill_with_letters(
           rng.sample(distinct_letters, distinct_letters.size),
           watchlist,
         )
-        or try_letters(
-          edit grid,
-          square,
-          rng.sample(alphabet.char_list(), alphabet.size),
-          watchlist,
-        ) {
+        or try_letters(edit grid, square, rng.sample(alphabet, alphabet.size), watchlist) {
       continue
     }
 
