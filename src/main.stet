@@ -79,6 +79,8 @@ fn read_list(path: Path?, parse: fn(Str) -> List<Word> fails words.NotWords) -> 
 }
 
 fn read_request(options: Options) -> Request {
+  claim if succeeds { result.directions == options.directions.allowed }
+
   listed = read_list(options.words?.path(), words.parse_spelling_list)
   if listed.is_empty() { fail bad_input("the spelling list has no words") }
   banned = options.banned.flat_map(file => read_list(file.path(), words.parse_banned_list))
@@ -103,6 +105,11 @@ fn run(options: Options) {
   claim before save(path, svg) {
     (path == options.sheet?.path() and any picture.sheet returned drawn { drawn == svg })
       or (path == options.key?.path() and any picture.key returned drawn { drawn == svg })
+  }
+
+  // The maker is held to the size and the directions that the teacher chose.
+  claim before maker.make(asked, shape, _, _) {
+    shape == options.size?.shape and asked.directions == options.directions.allowed
   }
 
   refuse_to_replace_lists(options)
