@@ -12,11 +12,19 @@ const byte_order_mark = "\u{feff}"
 
 // A puzzle is only printed or drawn if it keeps the rules for the lists that were read.
 claim before printout.text(puzzle, request) {
-  last read_request returned asked and asked == request and keeps_the_rules(puzzle, request)
+  last read_request returned asked
+    and asked == request
+    and last maker.make returned made
+    and made == puzzle
+    and keeps_the_rules(puzzle, request)
 }
 
 claim before picture.key(puzzle, request) {
-  last read_request returned asked and asked == request and keeps_the_rules(puzzle, request)
+  last read_request returned asked
+    and asked == request
+    and last maker.make returned made
+    and made == puzzle
+    and keeps_the_rules(puzzle, request)
 }
 
 claim before picture.sheet(grid, request) {
@@ -106,6 +114,9 @@ fn run(options: Options) {
     (path == options.sheet?.path() and any picture.sheet returned drawn { drawn == svg })
       or (path == options.key?.path() and any picture.key returned drawn { drawn == svg })
   }
+
+  // There's only one puzzle, so the key is the key to the sheet and to what's printed.
+  claim maker.make.calls.size <= 1
 
   // The maker is held to the size and the directions that the teacher chose.
   claim before maker.make(asked, shape, _, _) {
