@@ -4,7 +4,10 @@
 - **Is a puzzle still made when a word is reported?** We assume not. A sheet that lacks one of the week's words is easy to hand out by mistake, so the command names the words and makes nothing.
 - **Does "exactly once" count directions that aren't allowed?** We assume so, since a pupil may circle a word whichever way it reads. So RAT lies inside STAR, and WAS and SAW can't share a puzzle, even one that only runs right and down.
 - **What if the message is shorter than the gaps?** We assume that it takes the first gaps in reading order, and that decoys take the rest.
-- **Is É the same letter as E?** We assume not, since this is a spelling list. So banning a word doesn't ban its accented look-alikes.
+- **Is É the same letter as E?** We assume not, since this is a spelling list. So banning a word doesn't ban its accented look-alikes. Nor are ẞ and SS the same, or a Latin and a Cyrillic A in a list that mixes the two.
+- **Which languages have to work?** We assume those that run left to right, with one character to a letter and the usual capitals. So ß becomes SS, and a Turkish i becomes I. A word that needs a combining mark, as in Hindi or the Greek ΐ, is refused by name. Hebrew and Arabic are accepted, but laid out from the left.
+- **Is there a largest grid?** We assume not. A `--size` in the tens of thousands runs out of memory instead of being refused.
+- **Must the sheet and the key be saved together or not at all?** We assume not. The sheet is saved first. If the key then can't be, the command fails, and an older key stays beside the new sheet.
 
 ## Rules that must always hold
 1. Each of my words is in the grid exactly once, and runs in a direction that I allowed. A palindrome counts once.

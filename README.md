@@ -44,10 +44,10 @@ If that check ever failed, the command would stop with a panic. That the search 
 
 | What's proved | Where the proof stops |
 |-|-|
-| The check accepts a puzzle exactly when it keeps those three rules. Only such a puzzle, for the lists as they were read, is given to the code that prints and draws. | What that code writes is only tested, and so is which way each direction's name points. |
+| The check accepts a puzzle exactly when it keeps those three rules. Only such a puzzle, for the lists as they were read, is given to the code that prints and draws, and the printout, the sheet and the key all get the same one. | What that code writes is only tested. So are that every list and the message reach the check, that the grid is full and of the size that you chose, and which way each direction's name points. Letters that only look alike count as different. |
 | If a listed or a banned word lies inside another listed word, forwards or backwards, no puzzle is made, and every such word is reported. So is every word that's too long for `--size` in all the allowed directions. No word is reported in these ways unless it's true, and a refusal always has a reason. | Printing the names is only tested. |
 | When the search ends with words left out, its list of crowded-out words has just those. | That the list reaches you is only tested. Such a word may still fit in some arrangement that wasn't tried. |
-| Each entry of a list becomes a word, unless it's blank or the list is refused. | Splitting a file into entries, capitalizing them and choosing which characters stay out of the grid are only tested. So is reading the message. |
+| For each entry of a list there's a word with its capitals, unless it's blank or the list is refused. | Splitting a file into entries, capitalizing them, telling a repeat from another word with the same capitals and choosing which characters stay out of the grid are only tested. So is reading the message. |
 | The squares that the key is given to highlight are the first leftover ones, one for each letter of the message. | Drawing the highlights is only tested. |
 | No file changes until the lists have been read and a puzzle has been made. Then only the sheet is saved to `--sheet`, and only the key to `--key`, each just after a check of what it would replace. | That check, which lets through only an older picture or an empty file, is only tested. So are the check that the two aren't one file, and writing the bytes. |
 
@@ -55,4 +55,4 @@ If that check ever failed, the command would stop with a panic. That the search 
 - The picture tests read each SVG back. They check that every loop and highlight surrounds the right letters, that the sheet marks none, that both have the word list, and that no text is cut off or covered. Text widths there are estimates, and no test uses a browser.
 - test/solve.py solves the built program's puzzles by itself, and compares its answers with the key.
 
-The search isn't exhaustive. In a very tight grid, another `--seed` may fit a word that this one didn't.
+The search isn't exhaustive. In a very tight grid, another `--seed` may fit a word that this one didn't. If a message is refused for spelling one of your words, a narrower `--size` or more directions may break it up.
