@@ -6,7 +6,7 @@
 - **What if the message is shorter than the gaps?** We assume that it takes the first gaps in reading order, and that decoys take the rest.
 - **Is É the same letter as E?** We assume not, since this is a spelling list. So banning a word doesn't ban its accented look-alikes. Nor are ẞ and SS the same, or a Latin and a Cyrillic A in a list that mixes the two.
 - **Which languages have to work?** We assume those that run left to right, with one character to a letter and the usual capitals. So ß becomes SS, and a Turkish i becomes I. A word that needs a combining mark, as in Hindi or the Greek ΐ, is refused by name. Hebrew and Arabic are accepted, but laid out from the left.
-- **Is there a largest grid?** We assume not. A `--size` in the tens of thousands runs out of memory instead of being refused.
+- **Is there a largest grid?** We assume not. A square takes about 80 bytes, and a huge `--size` runs out of memory instead of being refused.
 - **Must the sheet and the key be saved together or not at all?** We assume not. The sheet is saved first. If the key then can't be, the command fails, and an older key stays beside the new sheet.
 
 ## Rules that must always hold
