@@ -1,23 +1,24 @@
 # Notes
 
 ## Open questions about the spec
-- **Is a puzzle still made when a word is reported?** We assume not. A sheet that lacks one of the week's words is easy to hand out by mistake, so the command names the words and makes nothing.
-- **Does "exactly once" count directions that aren't allowed?** We assume so, since a pupil may circle a word whichever way it reads. So RAT lies inside STAR, and WAS and SAW can't share a puzzle, even one that only runs right and down.
-- **What if the message is shorter than the gaps?** We assume that it takes the first gaps in reading order, and that decoys take the rest.
-- **Is É the same letter as E?** We assume not, since this is a spelling list. So banning a word doesn't ban its accented look-alikes. Nor are ẞ and SS the same, or a Latin and a Cyrillic A in a list that mixes the two.
-- **Which languages have to work?** We assume those that run left to right, with one character to a letter and the usual capitals. So ß becomes SS, and a Turkish i becomes I. A word that needs a combining mark, as in Hindi or the Greek ΐ, is refused by name. Hebrew and Arabic are accepted, but laid out from the left.
-- **Is there a largest grid?** We assume not. A square takes about 80 bytes, and a huge `--size` runs out of memory instead of being refused.
-- **Must the sheet and the key be saved together or not at all?** We assume not. The sheet is saved first. If the key then can't be, the command fails, and an older key stays beside the new sheet.
+- **With `--split` and no `--size`, may the message add a grid?** We assume not, since the teacher never gets more grids than her list needs. So if no way is found to place the message in that many grids, or to fill their gaps, the command refuses, even if each word alone would do. With `--size` it adds grids.
 
 ## Rules that must always hold
-1. Each of my words is in the grid exactly once, and runs in a direction that I allowed. A palindrome counts once.
-2. No banned word reads in any of the eight directions.
-3. No word is dropped in silence. If one won't fit, or lies inside another, I'm told which.
-4. The leftover letters, read from the top left, begin with my whole message.
-5. The key circles every answer where it really is, and the pupils' sheet marks none of them.
+1. Each of my words is shown under exactly one grid, is in that grid exactly once, and runs in a direction that I allowed. A palindrome counts once.
+2. No banned word reads in any grid, in any of the eight directions.
+3. No word is dropped in silence. If one won't fit, or lies inside another and I didn't ask for `--split`, I'm told which.
+4. In every grid, the leftover letters, read from the top left, begin with my whole message.
+5. The key matches the sheet, grid for grid. It circles every answer where it really is, and the pupils' sheet marks none of them.
 6. My word lists are never overwritten.
+7. Two words never share a grid if one lies inside the other.
+8. Unless I choose a size, I never get more grids than my list needs.
 
 ## Other rules that a user would notice
+- When a word is reported, no puzzle is made.
+- "Exactly once" counts directions that aren't allowed. So RAT lies inside STAR, and WAS and SAW can't share a grid, even one that only runs right and down.
+- A message that's shorter than the gaps takes the first ones in reading order, and decoys take the rest.
+- É isn't the same letter as E, so banning a word doesn't ban its accented look-alikes. Nor are ẞ and SS the same, or a Latin and a Cyrillic A.
+- The sheet is saved before the key. If the key then can't be, the command fails, and an older key stays beside the new sheet.
 - Words go in the grid as capitals. Their spaces, hyphens, apostrophes and periods stay out of the grid, but show in the word list.
 - A list entry with any other non-letter, such as `1. cat`, is refused by name. That goes for banned lists too, since skipping an entry could let its word through.
 - Lists are UTF-8, with or without a byte-order mark.
@@ -25,6 +26,17 @@
 - A message may have any punctuation, but no digits. Pupils see a blank for each of its letters, so they know where it ends. An underscore counts as a space.
 - A message may hold a listed or a banned word if the answers can break it up in the grid. Otherwise that word is named. A message that's too long for the grid is refused, and never cut short.
 - A crossing is a square where words on different lines meet. Words may also overlap end to end, which isn't counted.
-- A decoy has at least two letters and runs in an allowed direction. A gap that no decoy covers gets a letter from the words, or failing that, one from A to Z. A list that begins in Greek, Cyrillic or Armenian gets that alphabet instead.
+- A decoy has at least two letters and runs in an allowed direction. A gap that no decoy covers gets a letter from the whole list, or failing that, one from A to Z. A list that begins in Greek, Cyrillic or Armenian gets that alphabet instead.
 - The puzzle goes to standard output, and its size and crossings to standard error.
 - A picture only replaces an empty file, or an older picture that begins with `<svg `. Any other file may be a word list, so the command refuses. If the key and the sheet are given the same file, it gets the sheet, and the command fails.
+- Without `--split`, a refusal for a word that lies inside another listed word, or that found no room, ends with a line that suggests `--split`.
+
+With `--split`:
+- If the search without `--split` makes a puzzle, that's the result. If it doesn't, there are at least two grids.
+- Without `--size`, the grids are squares of one size, and no word could move to a grid with at least two fewer words and still keep rule 7.
+- With `--size`, every grid has that size. A grid is added only when the search can't fit the words and the message into fewer, and the grids are as even as the search finds room for.
+- Grids are numbered by their earliest words, and each grid's words keep the list's order.
+- A grid's decoys come from its own words. Another grid's word may read in it.
+- A banned word inside a listed one, a word that's too long for `--size`, or a message that can't be placed even with a word alone stops the whole command. If the message is too long, the shortfall that's given is the longest word's.
+- Each printed puzzle follows a line such as `Puzzle 1 of 3` and a blank line, and has its own summary on standard error.
+- The sheet and the key are each one picture with one heading. Grids stand side by side only where that prints their letters larger on upright A4.

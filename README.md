@@ -30,6 +30,11 @@ If the list can't be made into a puzzle, the words in the way are named and noth
 
 That exits with 1. A wrong option or an unreadable list exits with 2, and output that can't be written with 3.
 
+## Limits
+**Languages** have to run left to right, with one character to a letter and the usual capitals. So ß becomes SS, and a Turkish i becomes I. A word that needs a combining mark, as in Hindi or the Greek ΐ, is refused by name. Hebrew and Arabic are accepted, but laid out from the left.
+
+**Size** has no set limit. A square takes about 80 bytes, and a huge `--size` runs out of memory instead of being refused.
+
 Twenty words take about two seconds, and so do a thousand. Ten thousand take two minutes.
 
 ## How sure it is
