@@ -58,6 +58,24 @@ pub fn nested_bans(banned: [Word], listed: [Word]) -> List<Nesting> {
   found
 }
 
+// Returns, for each listed word, the positions of those that it can't share a grid with.
+pub fn rivals(listed: [Word]) -> List<List<Size>> {
+  var found = List.filled(listed.size, List<Size>())
+  backwards = listed.map(word => word.letters.reversed())
+  for i, word in listed {
+    for j, other in listed[..i] {
+      (inner, outer) = if word.letters.size < other.letters.size { (i, j) } else { (j, i) }
+      if has_run(listed[outer].letters, listed[inner].letters)
+          or has_run(listed[outer].letters, backwards[inner]) {
+        found[i].push(j)
+        found[j].push(i)
+      }
+    }
+  }
+
+  found
+}
+
 // Returns the position of a word that holds `inner`, other than the one at `skipped`.
 fn find_outer(inner: Word, listed: [Word], skipped: Int?) -> Size? {
   claim if result is some(at) {

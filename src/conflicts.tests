@@ -20,3 +20,6 @@ expect banned_inside("hello", "hell").is_empty()
 
 expect banned_inside("hell, dog, nip", "shell, dog, spin")
   == ["HELL lies inside SHELL", "DOG lies inside DOG", "NIP lies inside SPIN, backwards"]
+
+expect rivals(parse_spelling_list("star, dog, rat, tar, at"))
+  == [[2, 3, 4], [], [0, 3, 4], [0, 2, 4], [0, 2, 3]]

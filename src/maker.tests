@@ -1,6 +1,6 @@
 import unicode
 import ./grid { Direction, Spot, Square }
-import ./samples { grid_of, request_for }
+import ./samples { Spelling, grid_of, list_of, request_for }
 
 const slight_effort = 500
 
@@ -81,14 +81,6 @@ fn leftovers(puzzle: Puzzle, request: Request) -> Text {
   }
 
   Text.from_chars(letters.filter(letter => letter != '#'))
-}
-
-// With three letters, accidents are common.
-type Letter = a | b | c
-type Spelling = List<Letter> where 1 <= it.size <= 6
-
-fn list_of(spellings: [Spelling]) -> Text {
-  spellings.map(letters => letters.map(letter => letter.name).join("")).join(",")
 }
 
 // Counts appearances as a pupil would, by their two ends, and calls none of the program's checks.

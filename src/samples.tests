@@ -1,7 +1,7 @@
 // Short ways to write the values that several modules' tests need.
 import ./grid { Direction, Grid, Shape, Spot, Square }
 import ./puzzle { Request }
-import ./words { parse_banned_list, parse_message, parse_spelling_list }
+import ./words { Word, parse_banned_list, parse_message, parse_spelling_list }
 
 // Rows are separated by slashes, as in "CAT/DOG".
 pub fn grid_of(picture: Str) -> Grid {
@@ -27,5 +27,53 @@ pub fn request_for(
     directions,
     banned: parse_banned_list(banned),
     message: parse_message(message),
+  }
+}
+
+// With three letters, accidents are common.
+pub type Letter = a | b | c
+pub type Spelling = List<Letter> where 1 <= it.size <= 6
+
+pub fn list_of(spellings: [Spelling]) -> Text {
+  spellings.map(letters => letters.map(letter => letter.name).join("")).join(",")
+}
+
+// Whether either word lies inside the other. This calls none of the program's checks.
+pub fn are_nested(a: Word, b: Word) -> Bool {
+  [(a, b), (b, a)].any(
+    ((inner, outer)) => [inner.letters, inner.letters.reversed()].any(
+      run => Text.from_chars(outer.letters).contains(Text.from_chars(run))
+    )
+  )
+}
+
+// Tries every way to share the words, and returns the fewest grids that keep nested ones apart.
+pub fn fewest_grids(words: [Word], groups: [List<Word>] = []) -> Int {
+  word = words.first() else return groups.size
+  var fewest = fewest_grids(words[1..], groups + [[word]])
+  for i, group in groups {
+    if group.any(other => are_nested(word, other)) { continue }
+    var joined = copy groups
+    joined[i].push(word)
+    fewest = min(fewest, fewest_grids(words[1..], joined))
+  }
+
+  fewest
+}
+
+// Expects each word in one group, in the list's order and apart from any that it nests with.
+pub fn expect_shared(groups: [List<Size>], words: [Word]) {
+  expect groups.flat_map(group => group).sorted() == List.filled_by(words.size, i => Size(i))
+  expect groups.all(group => group.is_sorted()) and groups.map(group => group[0]).is_sorted()
+  for group in groups {
+    expect group.all(a => group.all(b => a == b or not are_nested(words[a], words[b])))
+  }
+}
+
+pub fn expect_even(groups: [List<Size>], words: [Word]) {
+  for larger in groups {
+    for smaller in groups.filter(group => group.size + 2 <= larger.size) {
+      expect larger.all(a => smaller.any(b => are_nested(words[a], words[b])))
+    }
   }
 }
