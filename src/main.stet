@@ -5,17 +5,18 @@ import ./maker
 import ./options { Options }
 import ./picture
 import ./printout
-import ./puzzle { Request, keeps_the_rules }
+import ./puzzle { Part, Request, keeps_the_rules }
+import ./sharing
 import ./words { Word }
 
 const byte_order_mark = "\u{feff}"
 
 // A puzzle is only printed or drawn if it keeps the rules for the lists that were read.
-claim before printout.text(puzzle, request) {
+claim before printout.text(parts, request) {
   last read_request returned asked
     and asked == request
-    and last maker.make returned made
-    and made == puzzle
+    and last maker.make returned puzzle
+    and parts == [Part { positions: sharing.positions(request.words.size), puzzle }]
     and keeps_the_rules(puzzle, request)
 }
 
@@ -130,6 +131,7 @@ fn run(options: Options) {
     fail Refusal { exit_code: 1, reasons }
   }
 
+  parts = [Part { positions: sharing.positions(request.words.size), puzzle }]
   if options.sheet is some(file) { save(file.path(), picture.sheet(puzzle.grid, request)) }
   if options.key is some(file) {
     // Two names can only be compared once the file exists, so this comes after the sheet is saved.
@@ -141,8 +143,10 @@ fn run(options: Options) {
     save(file.path(), picture.key(puzzle, request))
   }
 
-  io.write_stdout(printout.text(puzzle, request)) catch e { fail lost_output(e) }
-  io.print_error(printout.summary(puzzle, request))
+  io.write_stdout(printout.text(parts, request)) catch e { fail lost_output(e) }
+  for part in parts {
+    io.print_error(printout.summary(part.puzzle, request.only(part.positions)))
+  }
 }
 
 fn main() -> u8 {

@@ -1,13 +1,25 @@
 // The puzzle as plain text, for a terminal or for pasting into a document.
 import unicode
 import ./grid { Direction }
-import ./puzzle { Puzzle, Request }
+import ./puzzle { Part, Puzzle, Request }
 import ./words { Word }
 
 pub const message_hint = "From the top left, the first leftover letters spell a message:"
 const min_line_width = 60
 
-pub fn text(puzzle: Puzzle, request: Request) -> Text {
+pub fn text(parts: [Part], request: Request) -> Text {
+  var texts = List<Text>()
+  for i, part in parts {
+    if parts.size > 1 { texts.push("{label(i, parts.size)}\n") }
+    texts.push(puzzle_text(part.puzzle, request.only(part.positions)))
+  }
+
+  texts.join("\n")
+}
+
+pub fn label(index: Int, count: Int) -> Text { "Puzzle {index + 1} of {count}" }
+
+fn puzzle_text(puzzle: Puzzle, request: Request) -> Text {
   width = puzzle.grid.shape.width
   var lines = List<Text>()
   for row in puzzle.grid.letters.chunks(width) {

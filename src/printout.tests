@@ -3,7 +3,7 @@ import ./words { parse_message }
 
 test "the grid comes first, and then the words as they're spelled" {
   puzzle = Puzzle { grid: grid_of("CAFÉ/ITSA"), answers: [spot(0, 0, :right), spot(0, 1, :right)] }
-  expect text(puzzle, request_for("café, it's", directions: [:right], message: "A!")) == """
+  expect puzzle_text(puzzle, request_for("café, it's", directions: [:right], message: "A!")) == """
     C A F É
     I T S A
 
@@ -14,6 +14,32 @@ test "the grid comes first, and then the words as they're spelled" {
     _ !
 
     """
+}
+
+test "several puzzles are numbered, and each has its own words" {
+  request = request_for("at, cat, be", directions: [:right])
+  first = Puzzle { grid: grid_of("BEAT"), answers: [spot(2, 0, :right), spot(0, 0, :right)] }
+  second = Puzzle { grid: grid_of("CATE"), answers: [spot(0, 0, :right)] }
+  parts = [Part { positions: [0, 2], puzzle: first }, Part { positions: [1], puzzle: second }]
+  expect text(parts, request) == """
+    Puzzle 1 of 2
+
+    B E A T
+
+    AT  BE
+
+    Words run right.
+
+    Puzzle 2 of 2
+
+    C A T E
+
+    CAT
+
+    Words run right.
+
+    """
+  expect text(parts[1..], request) == "C A T E\n\nCAT\n\nWords run right.\n"
 }
 
 expect directions_hint([:right, :down, :up_left]) == "Words run right, down or up-left."

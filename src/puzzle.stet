@@ -17,8 +17,16 @@ pub fn Request.message_letters(self) -> [Char] {
   if @message is some(message) { message.letters } else { [] }
 }
 
+// The same request, for just the words at these positions in its list.
+pub fn Request.only(self, positions: [Size]) -> Request {
+  Request { ..self, words: positions.map(position => @words[position]) }
+}
+
 // `answers` has a spot for each of the request's words, in the same order.
 pub data Puzzle { grid: Grid, answers: List<Spot> }
+
+// One of the puzzles that a list is shared among, and where its words stand in that list.
+pub data Part { positions: List<Size>, puzzle: Puzzle }
 
 // Counts the squares where words on different axes meet.
 pub fn Puzzle.crossings(self, request: Request) -> Int {
