@@ -3,7 +3,7 @@ import cli
 import io
 import ./maker
 import ./options { Options }
-import ./picture
+import ./picture { Panel }
 import ./printout
 import ./puzzle { Part, Request, keeps_the_rules }
 import ./sharing
@@ -20,19 +20,19 @@ claim before printout.text(parts, request) {
     and keeps_the_rules(puzzle, request)
 }
 
-claim before picture.key(puzzle, request) {
-  last read_request returned asked
-    and asked == request
-    and last maker.make returned made
-    and made == puzzle
-    and keeps_the_rules(puzzle, request)
-}
-
-claim before picture.sheet(grid, request) {
+claim before picture.key(parts, request) {
   last read_request returned asked
     and asked == request
     and last maker.make returned puzzle
-    and puzzle.grid == grid
+    and parts == [Part { positions: sharing.positions(request.words.size), puzzle }]
+    and keeps_the_rules(puzzle, request)
+}
+
+claim before picture.sheet(panels, request) {
+  last read_request returned asked
+    and asked == request
+    and last maker.make returned puzzle
+    and panels == [Panel { positions: sharing.positions(request.words.size), grid: puzzle.grid }]
     and keeps_the_rules(puzzle, request)
 }
 
@@ -132,7 +132,10 @@ fn run(options: Options) {
   }
 
   parts = [Part { positions: sharing.positions(request.words.size), puzzle }]
-  if options.sheet is some(file) { save(file.path(), picture.sheet(puzzle.grid, request)) }
+  if options.sheet is some(file) {
+    save(file.path(), picture.sheet(parts.map(part => Panel.of(part)), request))
+  }
+
   if options.key is some(file) {
     // Two names can only be compared once the file exists, so this comes after the sheet is saved.
     if options.sheet is some(sheet)
@@ -140,7 +143,7 @@ fn run(options: Options) {
       fail bad_input("the key would overwrite the sheet, so it wasn't saved")
     }
 
-    save(file.path(), picture.key(puzzle, request))
+    save(file.path(), picture.key(parts, request))
   }
 
   io.write_stdout(printout.text(parts, request)) catch e { fail lost_output(e) }

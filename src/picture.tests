@@ -1,4 +1,6 @@
 import ./grid { Direction, Shape }
+import ./puzzle { Puzzle }
+import ./sharing
 import ./samples { grid_of, request_for, spot }
 import ./viewer { Mark, View }
 
@@ -9,8 +11,16 @@ const sample = Puzzle {
   answers: [spot(0, 0, :right), spot(1, 2, :up_right)],
 }
 
+fn lone_key(puzzle: Puzzle, request: Request) -> Text {
+  key([Part { positions: sharing.positions(request.words.size), puzzle }], request)
+}
+
+fn lone_sheet(grid: Grid, request: Request) -> Text {
+  sheet([Panel { positions: sharing.positions(request.words.size), grid }], request)
+}
+
 test "the key has a loop from each answer's first letter to its last" {
-  svg = key(sample, sample_request)
+  svg = lone_key(sample, sample_request)
   expect svg.count("class=\"answer\"") == 2 and svg.count("class=\"message\"") == 2
   expect svg.contains(`<text x="308" y="152">I</text>`)
     and svg.contains(`<text x="348" y="232">T</text>`)
@@ -19,9 +29,9 @@ test "the key has a loop from each answer's first letter to its last" {
 }
 
 test "the sheet shows neither the answers nor the message" {
-  svg = sheet(sample.grid, sample_request)
+  svg = lone_sheet(sample.grid, sample_request)
   expect not svg.contains("class=\"answer\"") and not svg.contains("class=\"message\"")
-  expect svg.count(">Q<") == 2 and key(sample, sample_request).count(">Q<") == 4
+  expect svg.count(">Q<") == 2 and lone_key(sample, sample_request).count(">Q<") == 4
   expect svg.contains(">&lt;<")
 }
 
@@ -78,7 +88,7 @@ fn scene_of(width: Int, height: Int, lines: [Line], message_size: Int) -> Scene 
 
 // Returns the grid's letters in reading order, once they're seen to stand in rows and columns.
 fn grid_letters(view: View, grid: Grid) -> List<Mark> {
-  letters = view.where_set("id", "letters")
+  letters = view.marks.filter(mark => mark.get("id").starts_with("letters"))
   expect letters.map(mark => mark.text) == grid.letters.map(letter => "{letter}")
   for i, letter in letters {
     (x, y) = letter.area().middle()
@@ -121,15 +131,27 @@ fn expect_all_legible(view: View) {
   }
 }
 
+// The hint may take several lines in a narrow panel.
+fn hint_lines(view: View) -> List<Text> {
+  lines = view.marks
+    .map(mark => mark.text)
+    .filter(text => text.size > 1 and printout.message_hint.contains(text))
+  expect lines.join(" ") == printout.message_hint
+  lines
+}
+
+fn expect_heading(view: View, title: Str, request: Request) {
+  expect view.marks.count(mark => mark.text == title) == 1
+  expect view.marks.count(mark => mark.text == printout.directions_hint(request.directions)) == 1
+}
+
 // Expects the word list under the grid, and then a blank for each letter of the message.
 fn expect_lists(view: View, letters: [Mark], request: Request, shows_message: Bool) {
   foot = letters[letters.size - 1].area().bottom
-  expect view.marks.any(mark => mark.text == printout.directions_hint(request.directions))
-
   var expected = request.words.map(word => word.spelling)
   if request.message is some(message) {
     shown = message.spelling.char_list().filter(c => c == '&' or (shows_message and c != ' '))
-    expected += [printout.message_hint] + shown.map(c => "{c}")
+    expected += hint_lines(view) + shown.map(c => "{c}")
   }
 
   below = view.marks.filter(mark => mark.get("class") != "answer" and mark.area().top > foot)
@@ -138,8 +160,13 @@ fn expect_lists(view: View, letters: [Mark], request: Request, shows_message: Bo
 }
 
 fn expect_right_key(scene: Scene) {
+  view = View.of(lone_key(scene.puzzle, scene.request))
+  expect_heading(view, "Word Search Key", scene.request)
+  expect_solved(view, scene)
+}
+
+fn expect_solved(view: View, scene: Scene) {
   grid = scene.puzzle.grid
-  view = View.of(key(scene.puzzle, scene.request))
   letters = grid_letters(view, grid)
   loops = view.where_set("class", "answer")
   expect loops.map(mark => squares_inside(mark, letters, grid))
@@ -149,7 +176,6 @@ fn expect_right_key(scene: Scene) {
   expect view.where_set("class", "message").map(mark => squares_inside(mark, letters, grid))
     == scene.message_squares.map(square => Set.of([square]))
   expect view.where_set("class", "message").all(mark => mark.is_opaque())
-  expect view.marks.any(mark => mark.text == "Word Search Key")
   for mark in loops {
     expect view.where_set("fill", mark.get("stroke"))
       .any(entry => entry.is_text and entry.text == mark.text)
@@ -160,8 +186,13 @@ fn expect_right_key(scene: Scene) {
 }
 
 fn expect_right_sheet(scene: Scene) {
+  view = View.of(lone_sheet(scene.puzzle.grid, scene.request))
+  expect_heading(view, "Word Search", scene.request)
+  expect_unsolved(view, scene)
+}
+
+fn expect_unsolved(view: View, scene: Scene) {
   grid = scene.puzzle.grid
-  view = View.of(sheet(grid, scene.request))
   letters = grid_letters(view, grid)
 
   // No shape singles out some of the letters, and nor does their own style.
@@ -172,7 +203,6 @@ fn expect_right_sheet(scene: Scene) {
 
   styles = letters.map(mark => mark.attributes.filter((name, _) => name != "x" and name != "y"))
   expect styles.all(style => style == styles[0])
-  expect view.marks.any(mark => mark.text == "Word Search")
   expect_lists(view, letters, scene.request, shows_message: false)
   expect_all_legible(view)
 }
@@ -204,7 +234,99 @@ test "a page grows for a wide grid, a long list and a long message" {
 
 test "a page grows for a word that's wider than its grid" {
   word = "AB".repeat(30)
-  view = View.of(sheet(grid_of("A"), request_for(word, message: word)))
+  view = View.of(lone_sheet(grid_of("A"), request_for(word, message: word)))
   expect view.marks.any(mark => mark.text == word)
   expect_all_legible(view)
+}
+
+// Several grids on a page. They have one message, so that has the first scene's letters.
+fn pictures_of(scenes: [Scene]) -> (View, View) {
+  var parts = List<Part>(), words = List<Word>()
+  for scene in scenes {
+    positions = List.filled_by(scene.request.words.size, i => Size(words.size + i))
+    parts.push(Part { positions, puzzle: scene.puzzle })
+    words += scene.request.words
+  }
+
+  request = Request { ..scenes[0].request, words }
+  (View.of(sheet(parts.map(part => Panel.of(part)), request)), View.of(key(parts, request)))
+}
+
+// Cuts a page at each grid's number, and expects the pieces to stand well apart, in reading order.
+fn panels_of(view: View, count: Int) -> List<View> {
+  var panels = List<View>()
+  for mark in view.marks {
+    if mark.text == "Puzzle {panels.size + 1} of {count}" {
+      panels.push(View { area: mark.area(), marks: [] })
+    }
+
+    edit panel = panels.last() else continue
+    panel.marks.push(mark)
+    if mark.get("class") != "answer" { panel.area = panel.area.joined(mark.area()) }
+  }
+
+  expect panels.size == count
+  for i, panel in panels {
+    expect panel.area.top == panel.marks[0].area().top
+    for earlier in panels[..i] {
+      expect panel.area.top >= earlier.area.bottom + 30.0
+        or (panel.area.top == earlier.area.top and panel.area.left >= earlier.area.right + 30.0)
+    }
+  }
+
+  panels
+}
+
+data Lines { first: Line, more: List<Line> } where more.size <= 8
+type Several = List<Lines> where 2 <= it.size <= 5
+
+test "each of several grids has its own words, blanks and answers, arranged alike in both pictures" (
+  width: Small,
+  height: Small,
+  several: Several,
+  message_size: Small,
+) {
+  wanted_size = each(0, message_size)
+  shared_size = several
+      .map(
+        lines => scene_of(width % 12 + 1, height % 12 + 1, [lines.first] + lines.more, wanted_size)
+      )
+      .map(scene => scene.message_squares.size)
+      .min()
+    else 0
+  var scenes = several.map(
+    lines => scene_of(width % 12 + 1, height % 12 + 1, [lines.first] + lines.more, shared_size)
+  )
+  message = scenes[0].request.message
+  for edit scene in scenes { scene.request.message = message }
+
+  (unsolved, solved) = pictures_of(scenes)
+  expect_heading(unsolved, "Word Search", scenes[0].request)
+  expect_heading(solved, "Word Search Key", scenes[0].request)
+  expect unsolved.marks.count(mark => mark.text.starts_with("Name ")) == 1
+  expect_all_legible(unsolved)
+  expect_all_legible(solved)
+  for i, panel in panels_of(unsolved, scenes.size) { expect_unsolved(panel, scenes[i]) }
+  for i, panel in panels_of(solved, scenes.size) { expect_solved(panel, scenes[i]) }
+
+  expect solved.area == unsolved.area
+  expect solved.where_set("font-size", "22") == unsolved.where_set("font-size", "22")
+}
+
+fn columns_for(count: Size, width: Int, height: Int) -> Int {
+  scene = scene_of(width, height, [Line { x: 0, y: 0, direction: :right, length: 2 }], 0)
+  panels = panels_of(pictures_of(List.filled(count, scene)).0, count)
+  panels.count(panel => panel.area.top == panels[0].area.top)
+}
+
+// Two grids of 5x5 fit either way at the size that the heading allows.
+test columns_for {
+  2, 5, 5   => 1
+  2, 20, 5  => 1
+  2, 20, 20 => 1
+  2, 5, 20  => 2
+  3, 7, 7   => 2
+  4, 10, 10 => 2
+  6, 10, 10 => 2
+  12, 6, 6  => 3
 }

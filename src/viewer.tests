@@ -13,6 +13,16 @@ pub fn Area.overlaps(self, other: Area) -> Bool {
   @left < other.right and other.left < @right and @top < other.bottom and other.top < @bottom
 }
 
+// The smallest area that holds both.
+pub fn Area.joined(self, other: Area) -> Area {
+  Area {
+    left: min(@left, other.left),
+    top: min(@top, other.top),
+    right: max(@right, other.right),
+    bottom: max(@bottom, other.bottom),
+  }
+}
+
 pub fn Area.middle(self) -> (F64, F64) { ((@left + @right) / 2.0, (@top + @bottom) / 2.0) }
 
 // A text or a rect. Its attributes include those that it inherits, and a rect's text is its title.
