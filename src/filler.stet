@@ -2,8 +2,8 @@
 import random { Rng }
 import unicode
 import ./grid { Direction, Grid, Square, blank }
-import ./puzzle { Request }
 import ./watchlist { Watchlist }
+import ./words { Word }
 
 const max_dead_ends = 2_000
 
@@ -20,12 +20,12 @@ table alphabet_of(script: unicode.Script) -> Str {
 pub fn fill_with_letters(
   edit grid: Grid,
   free: Set<Square>,
-  request: Request,
+  whole_list: [Word],
   watchlist: Watchlist,
   edit rng: Rng,
 ) -> Bool {
   var pending = grid.gaps(), dead_ends = 0
-  own_letters = request.words.flat_map(word => word.letters)
+  own_letters = whole_list.flat_map(word => word.letters)
   distinct_letters = Set.of(own_letters).keys()
   alphabet = alphabet_of(unicode.script(own_letters[0])).char_list()
   while pending.pop() is some(square) {

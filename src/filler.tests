@@ -1,11 +1,14 @@
-import ./puzzle { Puzzle }
+import ./puzzle { Puzzle, Request }
 import ./samples { grid_of, request_for, spot }
 
 // Fills a grid that has the request's one word at its top left.
 fn filled(picture: Str, request: Request, seed: Int = 1) -> Grid? {
   var grid = grid_of(picture), rng = random.new(seed)
   free = Set.of(grid.gaps())
-  if not fill_with_letters(edit grid, free, request, Watchlist(request), edit rng) { return none }
+  if not fill_with_letters(edit grid, free, request.words, Watchlist(request), edit rng) {
+    return none
+  }
+
   expect grid.gaps().is_empty()
   expect Puzzle { grid, answers: [spot(0, 0, :right)] }.is_valid(request)
   grid

@@ -1,43 +1,45 @@
 // The wordsearch command. Only this module reads or writes anything.
 import cli
 import io
-import ./maker
 import ./options { Options }
 import ./picture { Panel }
 import ./printout
-import ./puzzle { Part, Request, keeps_the_rules }
-import ./sharing
+import ./puzzle { Request }
+import ./splitter { all_keep_the_rules }
 import ./words { Word }
 
 const byte_order_mark = "\u{feff}"
 
-// A puzzle is only printed or drawn if it keeps the rules for the lists that were read.
+// Puzzles are only printed or drawn if they keep the rules for the lists that were read.
 claim before printout.text(parts, request) {
   last read_request returned asked
     and asked == request
-    and last maker.make returned puzzle
-    and parts == [Part { positions: sharing.positions(request.words.size), puzzle }]
-    and keeps_the_rules(puzzle, request)
+    and last splitter.make returned made
+    and made == parts
+    and all_keep_the_rules(parts, request)
 }
 
 claim before picture.key(parts, request) {
   last read_request returned asked
     and asked == request
-    and last maker.make returned puzzle
-    and parts == [Part { positions: sharing.positions(request.words.size), puzzle }]
-    and keeps_the_rules(puzzle, request)
+    and last splitter.make returned made
+    and made == parts
+    and all_keep_the_rules(parts, request)
 }
 
 claim before picture.sheet(panels, request) {
   last read_request returned asked
     and asked == request
-    and last maker.make returned puzzle
-    and panels == [Panel { positions: sharing.positions(request.words.size), grid: puzzle.grid }]
-    and keeps_the_rules(puzzle, request)
+    and last splitter.make returned parts
+    and panels.size == parts.size
+    and (every i, part in parts {
+      panels[i].grid == part.puzzle.grid and panels[i].positions == part.positions
+    })
+    and all_keep_the_rules(parts, request)
 }
 
 // No file changes until every list has been read and a puzzle has been made.
-claim before save(_, _) { read_request returned _ and maker.make returned _ }
+claim before save(_, _) { read_request returned _ and splitter.make returned _ }
 claim never uses files except [files.read, save]
 
 // Stops the command, with a line for each thing that the teacher has to put right.
@@ -116,22 +118,23 @@ fn run(options: Options) {
       or (path == options.key?.path() and any picture.key returned drawn { drawn == svg })
   }
 
-  // There's only one puzzle, so the key is the key to the sheet and to what's printed.
-  claim maker.make.calls.size <= 1
+  // The puzzles are only made once, so the key is the key to the sheet and to what's printed.
+  claim splitter.make.calls.size <= 1
 
-  // The maker is held to the size and the directions that the teacher chose.
-  claim before maker.make(asked, shape, _, _) {
-    shape == options.size?.shape and asked.directions == options.directions.allowed
+  // The maker is held to the size, the directions and the splitting that the teacher chose.
+  claim before splitter.make(asked, shape, _, may_split, _) {
+    shape == options.size?.shape
+      and asked.directions == options.directions.allowed
+      and may_split == options.split
   }
 
   refuse_to_replace_lists(options)
   request = read_request(options)
-  puzzle = maker.make(request, options.size?.shape, options.seed) catch e {
+  parts = splitter.make(request, options.size?.shape, options.seed, options.split) catch e {
     reasons = Set.of(e.problems.map(problem => problem.text())).keys()  // Each is only said once.
     fail Refusal { exit_code: 1, reasons }
   }
 
-  parts = [Part { positions: sharing.positions(request.words.size), puzzle }]
   if options.sheet is some(file) {
     save(file.path(), picture.sheet(parts.map(part => Panel.of(part)), request))
   }

@@ -214,3 +214,57 @@ test "a banned word is kept out if it's typed with a modifier apostrophe" with s
       == refused(1, ["the banned word HE’LL lies inside SHELL"])
   })
 }
+
+test "a word and its reverse get a grid each, with the bans and the whole message" with scenarios {
+  with_tool(() => {
+    write_file("banned.txt", "iw\nis\n")
+    ending = "\n\nWords run right.\n{printout.message_hint}\n_ _ !\n"
+    expect run_command("--split -d right -s 5x1 -b banned.txt -m Hi!", input: "was, saw\n")
+      == CommandResult {
+        stdout: "Puzzle 1 of 2\n\nW A S H I\n\nWAS{ending}\nPuzzle 2 of 2\n\nS A W H I\n\nSAW{ending}",
+        stderr: "1 word with 0 crossings, 5x1\n".repeat(2),
+      }
+  })
+}
+
+// What's printed for grids of one row, each given as that row and its word list.
+fn rows_printed(puzzles: [(Str, Str)]) -> Text {
+  List
+    .filled_by(
+      puzzles.size,
+      i => "Puzzle {i + 1} of {puzzles.size}\n\n{puzzles[i].0}\n\n{puzzles[i].1}\n\nWords run right.\n",
+    )
+    .join("\n")
+}
+
+test "a repeated word still counts once when a list is split" with scenarios {
+  with_tool(() => {
+    expect run_command("--split -d right -s 4x1", input: "stop, pots, Stop, pot's\n").stdout
+      == rows_printed([("S T O P", "STOP"), ("P O T S", "POTS"), ("P O T S", "POT'S")])
+  })
+}
+
+test "if one grid will do, splitting changes nothing" with scenarios {
+  with_tool(() => {
+    expect run_command("--split -d right -s 4x1", input: "noon\n").stdout
+      == "N O O N\n\nNOON\n\nWords run right.\n"
+    command = "words -m Hi --seed 5 {each("", "-s 6")}"
+    expect run_command("{command} --split -o a.svg -k b.svg")
+      == run_command("{command} -o c.svg -k d.svg")
+    expect read_file("a.svg") is some(sheet) and read_file("c.svg") == sheet
+    expect read_file("b.svg") is some(key) and read_file("d.svg") == key
+  })
+}
+
+test "a split list that's refused prints and saves nothing" with scenarios {
+  with_tool(() => {
+    write_file("banned.txt", "hell\n")
+    expect run_command(
+      "--split -b banned.txt -o sheet.svg -k key.svg",
+      input: "hop, hopping, shell\n",
+    ) == refused(1, ["the banned word HELL lies inside SHELL"])
+    expect run_command("--split -s 8 -o sheet.svg -k key.svg", input: "cat, caterpillar\n")
+      == refused(1, ["CATERPILLAR won't fit: it's too long for the 8x8 grid"])
+    expect read_file("key.svg") is none and read_file("sheet.svg") is none
+  })
+}

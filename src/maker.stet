@@ -6,7 +6,8 @@ import ./decoys
 import ./filler
 import ./grid { Shape, has_room }
 import ./packing
-import ./puzzle { Puzzle, Request, keeps_the_rules }
+import ./puzzle { Part, Puzzle, Request, keeps_the_rules }
+import ./sharing
 import ./watchlist { Watchlist }
 import ./words { Word }
 
@@ -61,11 +62,11 @@ pub fn make(
   problems = evident_problems(request, shape)
   if not problems.is_empty() { fail Impossible { problems } }
 
-  watchlist = Watchlist(request)
+  everything = sharing.positions(request.words.size)
   var rng = random.new(seed)
   puzzle = match shape {
-    some(chosen) => make_in(chosen, request, watchlist, effort, edit rng)
-    none => make_in_any_square(request, watchlist, effort, edit rng)
+    some(chosen) => make_in(chosen, request, everything, effort, edit rng).puzzle
+    none => make_in_any_square(request, [everything], effort, edit rng)[0].puzzle
   }
 
   if not puzzle.is_valid(request) { panic("the search made a puzzle that breaks the rules") }
@@ -128,7 +129,7 @@ spec fn are_from_search(problems: [Problem]) -> Bool {
   }
 }
 
-fn evident_problems(request: Request, shape: Shape?) -> List<Problem> {
+pub fn evident_problems(request: Request, shape: Shape?) -> List<Problem> {
   claim names_every_misfit(result, request, shape)
   claim every problem in result { is_fair(problem, request, shape) }
 
@@ -150,19 +151,21 @@ fn evident_problems(request: Request, shape: Shape?) -> List<Problem> {
 }
 
 // Words that have no conflicts fit in a large enough square, since they needn't touch. But a clash
-// with the message may be there at any size, so that gets only a few more tries.
-fn make_in_any_square(
+// with the message may be there at any size, so that gets only a few more tries. All the groups get
+// the same size.
+pub fn make_in_any_square(
   request: Request,
-  watchlist: Watchlist,
+  groups: [List<Size>],
   effort: Int,
   edit rng: Rng,
-) -> Puzzle {
+) -> List<Part> {
   claim if fails Impossible(e) { are_from_search(e.problems) }
 
-  var side = first_side(request), retries_left = max_retries
+  var side = 1, retries_left = max_retries
+  for group in groups { side = max(side, first_side(request.only(group))) }
   loop {
     shape = Shape { width: side, height: side }
-    return make_in(shape, request, watchlist, effort, edit rng) catch e {
+    return groups.map(group => make_in(shape, request, group, effort, edit rng)) catch e {
       if not e.problems.all(problem => problem is :crowded_out(_, _) | :message_too_long(_, _)) {
         if retries_left == 0 { fail e }
         retries_left -= 1
@@ -183,15 +186,18 @@ fn first_side(request: Request) -> Int {
   side
 }
 
-fn make_in(
+// Makes a puzzle of the words at these positions in the whole list.
+pub fn make_in(
   shape: Shape,
-  request: Request,
-  watchlist: Watchlist,
+  whole: Request,
+  positions: [Size],
   effort: Int,
   edit rng: Rng,
-) -> Puzzle {
+) -> Part {
   claim if fails Impossible(e) { are_from_search(e.problems) }
 
+  request = whole.only(positions)
+  watchlist = Watchlist(request)
   var board = Board(request, watchlist, shape)
   packing.pack(edit board, effort, edit rng)
   problems = remaining_problems(edit board)
@@ -201,11 +207,12 @@ fn make_in(
   _ = grid.write_in_gaps(request.message_letters())
   free = Set.of(grid.gaps())
   _ = decoys.plant(edit grid, request, watchlist, edit rng)
-  if not filler.fill_with_letters(edit grid, free, request, watchlist, edit rng) {
+  if not filler.fill_with_letters(edit grid, free, whole.words, watchlist, edit rng) {
     fail Impossible { problems: [:unfillable] }
   }
 
-  Puzzle { grid, answers: board.spots.map(spot => spot else panic("no word is missing")) }
+  answers = board.spots.map(spot => spot else panic("no word is missing"))
+  Part { positions, puzzle: Puzzle { grid, answers } }
 }
 
 fn remaining_problems(edit board: Board) -> List<Problem> {

@@ -1,6 +1,8 @@
 import unicode
 import ./grid { Direction, Spot, Square }
-import ./samples { Spelling, grid_of, list_of, request_for }
+import ./samples {
+  Spelling, appearances, expect_rules_kept, grid_of, leftovers, list_of, request_for,
+}
 
 const slight_effort = 500
 
@@ -70,38 +72,6 @@ test "words are moved to break up a message that holds a listed or a banned word
   expect appearances(puzzle, request.words[0]) == 1 and appearances(puzzle, request.banned[0]) == 0
 }
 
-fn leftovers(puzzle: Puzzle, request: Request) -> Text {
-  var letters = puzzle.grid.letters
-  for i, answer in puzzle.answers {
-    for offset in 0..request.words[i].letters.size {
-      x = answer.start.x + answer.direction.dx * offset
-      y = answer.start.y + answer.direction.dy * offset
-      letters[y * puzzle.grid.shape.width + x] = '#'
-    }
-  }
-
-  Text.from_chars(letters.filter(letter => letter != '#'))
-}
-
-// Counts appearances as a pupil would, by their two ends, and calls none of the program's checks.
-fn appearances(puzzle: Puzzle, word: Word) -> Int {
-  width = puzzle.grid.shape.width
-  rows = puzzle.grid.letters.chunks(width).list()
-  var ends = Set<(Int, Int)>()
-  for first in 0..puzzle.grid.letters.size {
-    for (dx, dy) in [(1, 0), (1, 1), (0, 1), (-1, 1), (-1, 0), (-1, -1), (0, -1), (1, -1)] {
-      seen = List.filled_by(
-        word.letters.size,
-        i => rows.get(first / width + dy * i)?.get(first % width + dx * i) else '?',
-      )
-      last = first + (dy * width + dx) * (word.letters.size - 1)
-      if seen == word.letters { _ = ends.add((min(first, last), max(first, last))) }
-    }
-  }
-
-  ends.size
-}
-
 fn without_conflicts(take request: Request) -> Request {
   while conflicts.nested_words(request.words).first() is some(nesting) {
     request.words.retain(word => word != nesting.inner)
@@ -112,12 +82,6 @@ fn without_conflicts(take request: Request) -> Request {
   }
 
   request
-}
-
-fn expect_rules_kept(puzzle: Puzzle, request: Request, message: Str) {
-  expect puzzle.grid.gaps().is_empty() and leftovers(puzzle, request).starts_with(message)
-  expect request.words.all(word => appearances(puzzle, word) == 1)
-  expect request.banned.all(word => appearances(puzzle, word) == 0)
 }
 
 test "any list without conflicts gets a puzzle that keeps the rules" (

@@ -10,6 +10,7 @@ pub data Options {
   banned: List<cli.File>,  // a list of words that must not read in any direction
   message: Text = "",  // for the leftover letters to spell, from the top left
   size: GridSize?,  // such as 15, or 15x10 for 15 across and 10 down (default: to suit the words)
+  split: Bool,  // share the words among several grids if one won't do
   key: cli.File?,  // save the answer key here, as SVG
   sheet: cli.File?,  // save the pupils' sheet here, as SVG
   seed: Int = 1,  // another number gives another puzzle from the same words

@@ -1,6 +1,6 @@
 // Short ways to write the values that several modules' tests need.
 import ./grid { Direction, Grid, Shape, Spot, Square }
-import ./puzzle { Request }
+import ./puzzle { Puzzle, Request }
 import ./words { Word, parse_banned_list, parse_message, parse_spelling_list }
 
 // Rows are separated by slashes, as in "CAT/DOG".
@@ -76,4 +76,42 @@ pub fn expect_even(groups: [List<Size>], words: [Word]) {
       expect larger.all(a => smaller.any(b => are_nested(words[a], words[b])))
     }
   }
+}
+
+pub fn leftovers(puzzle: Puzzle, request: Request) -> Text {
+  var letters = puzzle.grid.letters
+  for i, answer in puzzle.answers {
+    for offset in 0..request.words[i].letters.size {
+      x = answer.start.x + answer.direction.dx * offset
+      y = answer.start.y + answer.direction.dy * offset
+      letters[y * puzzle.grid.shape.width + x] = '#'
+    }
+  }
+
+  Text.from_chars(letters.filter(letter => letter != '#'))
+}
+
+// Counts appearances as a pupil would, by their two ends, and calls none of the program's checks.
+pub fn appearances(puzzle: Puzzle, word: Word) -> Int {
+  width = puzzle.grid.shape.width
+  rows = puzzle.grid.letters.chunks(width).list()
+  var ends = Set<(Int, Int)>()
+  for first in 0..puzzle.grid.letters.size {
+    for (dx, dy) in [(1, 0), (1, 1), (0, 1), (-1, 1), (-1, 0), (-1, -1), (0, -1), (1, -1)] {
+      seen = List.filled_by(
+        word.letters.size,
+        i => rows.get(first / width + dy * i)?.get(first % width + dx * i) else '?',
+      )
+      last = first + (dy * width + dx) * (word.letters.size - 1)
+      if seen == word.letters { _ = ends.add((min(first, last), max(first, last))) }
+    }
+  }
+
+  ends.size
+}
+
+pub fn expect_rules_kept(puzzle: Puzzle, request: Request, message: Str) {
+  expect puzzle.grid.gaps().is_empty() and leftovers(puzzle, request).starts_with(message)
+  expect request.words.all(word => appearances(puzzle, word) == 1)
+  expect request.banned.all(word => appearances(puzzle, word) == 0)
 }

@@ -1,0 +1,115 @@
+import ./grid { Direction }
+import ./puzzle { Puzzle }
+import ./samples {
+  Spelling, expect_even, expect_rules_kept, expect_shared, fewest_grids, grid_of, list_of,
+  request_for, spot,
+}
+
+const slight_effort = 500
+
+fn reasons_for(request: Request, shape: Shape?) -> List<Text> {
+  _ = make(request, shape, 1, may_split: true, effort: 50_000) catch e {
+    return e.problems.map(problem => problem.text())
+  }
+
+  []
+}
+
+fn expect_whole_puzzles(parts: [Part], request: Request, message: Str) {
+  expect_shared(parts.map(part => part.positions), request.words)
+  for part in parts {
+    expect part.puzzle.grid.shape == parts[0].puzzle.grid.shape
+    own = Request { ..request, words: part.positions.map(position => request.words[position]) }
+    expect_rules_kept(part.puzzle, own, message)
+  }
+}
+
+fn without_nested_bans(take request: Request) -> Request {
+  for nesting in conflicts.nested_bans(request.banned, request.words) {
+    request.banned.retain(word => word != nesting.inner)
+  }
+
+  request
+}
+
+test "with no size, any list gets the fewest squares, shared evenly" (
+  listed: [Spelling; 6],
+  banned: List<Spelling>,
+  direction: Direction,
+  more: List<Direction>,
+  message_size: u8,
+  seed: Int,
+) {
+  message = "XYZ".repeat(4).first_bytes(Int(message_size) % 12)
+  request =
+    without_nested_bans(request_for(list_of(listed), list_of(banned), [direction] + more, message))
+  parts = make(request, none, seed, may_split: true, effort: slight_effort)
+  expect_whole_puzzles(parts, request, message)
+  expect parts.size == fewest_grids(request.words)
+  expect parts[0].puzzle.grid.shape.width == parts[0].puzzle.grid.shape.height
+  expect_even(parts.map(part => part.positions), request.words)
+}
+
+test "every square grows when one group needs more room" {
+  request = request_for("abcd, efgh, ijkl, mnop, qrst, dcba, hgfe, lkji, ponm, tsrq", directions: [
+    :down_right,
+  ])
+  expect make(request, none, 1, may_split: true, effort: slight_effort)
+      .map(part => part.puzzle.grid.shape.text())
+    == ["6x6", "6x6"]
+}
+
+test "a lone word is hidden among the whole list's letters" (seed: Int) {
+  parts = make(request_for("at, caterpillar"), none, seed, may_split: true, effort: slight_effort)
+  expect Set.of(parts[0].puzzle.grid.letters) == Set.of("CATERPILLAR".char_list())
+}
+
+// One letter has no beginning to plant, so the other word's would stand out.
+test "a grid has no decoys from another grid's words" {
+  parts = make(
+    request_for("q, quick"),
+    Shape { width: 12, height: 12 },
+    each(1..4),
+    may_split: true,
+    effort: slight_effort,
+  )
+  expect parts[0].puzzle.grid.letters.count(letter => letter == 'K') > 15
+}
+
+test "the message may spell a word in the grids that don't list it" {
+  request = request_for("hop, hopping", directions: [:right], message: "hop")
+  parts = make(request, Shape { width: 10, height: 1 }, 1, may_split: true)
+  expect_whole_puzzles(parts, request, "HOP")
+}
+
+test "what no sharing can mend is refused, and a nested word is never the reason" {
+  expect reasons_for(request_for("hop, hopping, shell, caterpillar", banned: "hell"), Shape {
+    width: 8,
+    height: 8,
+  })
+    == [
+      "the banned word HELL lies inside SHELL",
+      "CATERPILLAR won't fit: it's too long for the 8x8 grid",
+    ]
+  expect reasons_for(request_for("i, it", message: "hi"), each(none, Shape { width: 4, height: 4 }))
+    == ["the message spells I in every arrangement that was tried"]
+}
+
+test "the check refuses a word that's lost, listed twice, nested or not in its grid" {
+  request = request_for("at, cat", directions: [:right])
+  at = Part {
+    positions: [0],
+    puzzle: Puzzle { grid: grid_of("ATC"), answers: [spot(0, 0, :right)] },
+  }
+
+  cat = Part { positions: [1], puzzle: Puzzle { ..at.puzzle, grid: grid_of("CAT") } }
+  both = Part {
+    positions: [0, 1],
+    puzzle: Puzzle { ..cat.puzzle, answers: [spot(1, 0, :right), spot(0, 0, :right)] },
+  }
+
+  expect are_valid([at, cat], request)
+  expect not are_valid([at], request) and not are_valid([at, at], request)
+  expect not are_valid([at, cat, cat], request) and not are_valid([both], request)
+  expect not are_valid([at, Part { ..cat, puzzle: at.puzzle }], request)
+}
