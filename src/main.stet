@@ -9,6 +9,7 @@ import ./splitter { all_keep_the_rules }
 import ./words { Word }
 
 const byte_order_mark = "\u{feff}"
+const split_hint = "try --split, which shares the words among several grids"
 
 // Puzzles are only printed or drawn if they keep the rules for the lists that were read.
 claim before printout.text(parts, request) {
@@ -131,7 +132,13 @@ fn run(options: Options) {
   refuse_to_replace_lists(options)
   request = read_request(options)
   parts = splitter.make(request, options.size?.shape, options.seed, options.split) catch e {
-    reasons = Set.of(e.problems.map(problem => problem.text())).keys()  // Each is only said once.
+    // Each is only said once.
+    var reasons = Set.of(e.problems.map(problem => problem.text())).keys()
+    if not options.split
+        and e.problems.any(problem => problem is :nested_word(_) | :crowded_out(_, _)) {
+      reasons.push(split_hint)
+    }
+
     fail Refusal { exit_code: 1, reasons }
   }
 

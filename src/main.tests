@@ -47,6 +47,7 @@ test "every word that lies inside another is named" with scenarios {
       "RAT lies inside STAR, backwards",
       "the banned word HELL lies inside SHELL",
       "the banned word FAT lies inside FATHER",
+      split_hint,
     ])
   })
 }
@@ -202,8 +203,10 @@ test "a list survives any command, whether or not it's the one that was read" (
 
 test "two words with the same capitals are reported, and not taken for one" with scenarios {
   with_tool(() => {
-    expect run_command("", input: "Maße, Masse, Fuß")
-      == refused(1, ["MASSE is how two different words on the list are written in capitals"])
+    expect run_command("", input: "Maße, Masse, Fuß") == refused(1, [
+      "MASSE is how two different words on the list are written in capitals",
+      split_hint,
+    ])
   })
 }
 
@@ -266,5 +269,16 @@ test "a split list that's refused prints and saves nothing" with scenarios {
     expect run_command("--split -s 8 -o sheet.svg -k key.svg", input: "cat, caterpillar\n")
       == refused(1, ["CATERPILLAR won't fit: it's too long for the 8x8 grid"])
     expect read_file("key.svg") is none and read_file("sheet.svg") is none
+  })
+}
+
+test "a word that's nested or crowded out ends with a hint to split the list" with scenarios {
+  with_tool(() => {
+    hint = "try --split, which shares the words among several grids"
+    expect run_command("", input: "hop, hopping\n") == refused(1, ["HOP lies inside HOPPING", hint])
+    expect run_command("-s 4x1", input: "ab, cd, wxyz")
+      == refused(1, ["WXYZ won't fit: no room was found for it in the 4x1 grid", hint])
+    expect run_command("-s 3x1 -m Hi", input: "cat")
+      == refused(1, ["the message won't fit: the 3x1 grid is 2 squares short"])
   })
 }
