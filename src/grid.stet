@@ -131,6 +131,8 @@ pub fn Grid.gaps(self, limit: Int = Int.max_value()) -> List<Square> {
   gaps
 }
 
+pub fn Grid.gap_count(self) -> Int { @letters.count(letter => letter == blank) }
+
 // Writes as many of the letters as there are gaps for, and returns the squares that they took.
 pub fn Grid.write_in_gaps(edit self, letters: [Char]) -> List<Square> {
   squares = @gaps(letters.size)

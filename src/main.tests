@@ -282,3 +282,10 @@ test "a word that's nested or crowded out ends with a hint to split the list" wi
       == refused(1, ["the message won't fit: the 3x1 grid is 2 squares short"])
   })
 }
+
+test "a grid is added for words that have no room" with scenarios {
+  with_tool(() => {
+    expect run_command("--split -d right -s 3x1", input: "pig, cat, hen\n").stdout
+      == rows_printed([("P I G", "PIG"), ("C A T", "CAT"), ("H E N", "HEN")])
+  })
+}

@@ -4,7 +4,7 @@ import ./board { Board }
 import ./conflicts { Nesting, lies_inside }
 import ./decoys
 import ./filler
-import ./grid { Shape, has_room }
+import ./grid { Shape, Spot, has_room }
 import ./packing
 import ./puzzle { Part, Puzzle, Request, keeps_the_rules }
 import ./sharing
@@ -186,19 +186,22 @@ fn first_side(request: Request) -> Int {
   side
 }
 
-// Makes a puzzle of the words at these positions in the whole list.
+// Makes a puzzle of the words at these positions in the whole list. If `start` has their answers
+// from an earlier search, this one goes on from there.
 pub fn make_in(
   shape: Shape,
   whole: Request,
   positions: [Size],
   effort: Int,
   edit rng: Rng,
+  start: [Spot?] = [],
 ) -> Part {
   claim if fails Impossible(e) { are_from_search(e.problems) }
 
   request = whole.only(positions)
   watchlist = Watchlist(request)
   var board = Board(request, watchlist, shape)
+  board.restore(start)
   packing.pack(edit board, effort, edit rng)
   problems = remaining_problems(edit board)
   if not problems.is_empty() { fail Impossible { problems } }

@@ -4,6 +4,7 @@
 import random { Rng }
 import ./board { Board }
 import ./grid { Spot, Square }
+import ./sharing
 
 // A round takes longer as the list grows, so the rounds are this effort divided by its letters.
 pub const usual_effort = 6_000_000
@@ -14,6 +15,7 @@ const stray_chance = 0.1
 const interruption_chance = 0.1
 const first_temperature = 1.3
 const last_temperature = 0.3
+const squeezing_temperature = 0.6
 
 // The faults are missing words, message letters with no square, and words that the message spells.
 // The merit is the crossings, less a fraction of one if the message can be read without solving.
@@ -40,12 +42,8 @@ fn Score.may_follow(self, current: Score, temperature: F64, edit rng: Rng) -> Bo
 
 // Leaves the best arrangement that was found on the board, which may lack some of the words.
 pub fn pack(edit board: Board, effort: Int, edit rng: Rng) {
-  for word in board.missing_words().sorted_by(word => -board.letters(word).size) {
-    place_well(edit board, word, edit rng)
-  }
-
-  letter_count = board.request.letter_count() + board.request.message_letters().size
-  rounds = min(effort / letter_count, max_rounds_per_word * board.spots.size)
+  place_longest_first(edit board, edit rng)
+  rounds = rounds_for(board, effort)
   var current = score_of(edit board), best = current, best_spots = board.spots
   for round in 0..rounds {
     earlier = copy board.spots
@@ -66,6 +64,60 @@ pub fn pack(edit board: Board, effort: Int, edit rng: Rng) {
   }
 
   board.restore(best_spots)
+}
+
+// Like `pack`, but this only looks for room, and stops as soon as everything fits. The message
+// comes first, and then the words that weigh the most.
+pub fn squeeze(edit board: Board, weights: [Int], rounds: Int, edit rng: Rng) {
+  place_longest_first(edit board, edit rng)
+  clear_room_for_message(edit board, edit rng)
+  var current = tightness_of(edit board, weights)
+  for _ in 0..rounds {
+    if current.faults == (0, 0, 0) { return }
+    earlier = copy board.spots
+    rearrange(edit board, edit rng)
+    clear_room_for_message(edit board, edit rng)
+    score = tightness_of(edit board, weights)
+    if score.may_follow(current, squeezing_temperature, edit rng) {
+      current = score
+    } else {
+      board.restore(earlier)
+    }
+  }
+}
+
+// Here the faults are message letters with no square, words that the message spells, and the weight
+// of the missing words. The merit is the squares that are left.
+fn tightness_of(edit board: Board, weights: [Int]) -> Score {
+  fit = board.try_message()
+  Score {
+    faults: (
+      fit.lacking_squares,
+      fit.clashes.size,
+      board.missing_words().sum(word => weights[word]),
+    ),
+    merit: F64(board.grid.gap_count()),
+  }
+}
+
+fn clear_room_for_message(edit board: Board, edit rng: Rng) {
+  needed = board.request.message_letters().size
+  if board.grid.gap_count() >= needed { return }
+  for word in rng.sample(sharing.positions(board.spots.size), board.spots.size) {
+    board.lift([word])
+    if board.grid.gap_count() >= needed { return }
+  }
+}
+
+pub fn rounds_for(board: Board, effort: Int) -> Int {
+  letter_count = board.request.letter_count() + board.request.message_letters().size
+  min(effort / letter_count, max_rounds_per_word * board.spots.size)
+}
+
+fn place_longest_first(edit board: Board, edit rng: Rng) {
+  for word in board.missing_words().sorted_by(word => -board.letters(word).size) {
+    place_well(edit board, word, edit rng)
+  }
 }
 
 fn rearrange(edit board: Board, edit rng: Rng) {

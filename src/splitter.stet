@@ -1,6 +1,7 @@
 // Makes the puzzles for a list: one if that will do, and otherwise several, if the teacher allows.
 import random
 import ./conflicts { lies_inside }
+import ./fitting
 import ./grid { Shape }
 import ./maker { Impossible }
 import ./packing
@@ -25,17 +26,26 @@ pub fn make(
 
   families = Families(request.words)
   fewest = families.longest_chain().size
-  if fewest == 1 { return in_one_grid(request, shape, seed, effort) }
+  if fewest == 1 {
+    if try_one_grid(request, shape, seed, effort) is some(parts) { return parts }
+  }
 
   var rng = random.new(seed)
-  groups = families.share(fewest)
   parts = match shape {
-    some(chosen) => groups.map(group => maker.make_in(chosen, request, group, effort, edit rng))
-    none => maker.make_in_any_square(request, groups, effort, edit rng)
+    some(chosen) => fitting.fit(request, families, max(fewest, 2), chosen, effort, edit rng)
+    none => maker.make_in_any_square(request, families.share(fewest), effort, edit rng)
   }
 
   if not are_valid(parts, request) { panic("the search made puzzles that break the rules") }
   parts
+}
+
+// Returns none if more grids might help, and the teacher's choice of a size allows them.
+fn try_one_grid(request: Request, shape: Shape?, seed: Int, effort: Int) -> List<Part>? {
+  in_one_grid(request, shape, seed, effort) catch e {
+    if shape is none or request.words.size == 1 { fail e }
+    return none
+  }
 }
 
 fn in_one_grid(request: Request, shape: Shape?, seed: Int, effort: Int) -> List<Part> {

@@ -113,3 +113,58 @@ test "the check refuses a word that's lost, listed twice, nested or not in its g
   expect not are_valid([at, cat, cat], request) and not are_valid([both], request)
   expect not are_valid([at, Part { ..cat, puzzle: at.puzzle }], request)
 }
+
+test "a grid is added for the message, or for gaps that couldn't be filled" {
+  expect make(
+    request_for("cat, dog", message: "hi"),
+    Shape { width: 6, height: 1 },
+    1,
+    may_split: true,
+  ).size == 2
+  request = request_for("a, b", banned: "c d e f g h i j k l m n o p q r s t u v w x y z")
+  expect make(request, Shape { width: 3, height: 1 }, 1, may_split: true).size == 2
+}
+
+test "a message that's too long is refused once, for the longest word" {
+  expect reasons_for(request_for(each("ox, frog, cat", "frog"), message: "hello"), Shape {
+    width: 7,
+    height: 1,
+  }) == ["the message won't fit: the 7x1 grid is 2 squares short"]
+}
+
+test "a message that only several words can break up isn't refused" {
+  request = request_for("ab, cd, abe, cde", banned: "xx", directions: [:right], message: "xxx")
+  parts = make(request, Shape { width: 9, height: 1 }, each(1..4), may_split: true)
+  expect_whole_puzzles(parts, request, "XXX")
+}
+
+type Tight = Int where 1 <= it <= 6
+
+// Here the message has the words' own letters, and the grid may be too small for any of it.
+test "tight grids give puzzles that keep the rules, unless a word alone gets none" (
+  listed: [Spelling; 5],
+  banned: Spelling,
+  direction: Direction,
+  more: List<Direction>,
+  message: Spelling?,
+  width: Tight,
+  height: Tight,
+  seed: Int,
+) {
+  spelled = message.map(letters => list_of([letters]).upper_ascii()) else ""
+  request = without_nested_bans(
+    request_for(list_of(listed), list_of([banned]), [direction] + more, spelled)
+  )
+  shape = Shape { width, height }
+  parts = make(request, shape, seed, may_split: true, effort: 20_000) catch e {
+    expect not e.problems.any(problem => problem is :nested_word(_) | :crowded_out(_, _))
+    for word in request.words {
+      _ = maker.make(Request { ..request, words: [word] }, shape, seed, 20_000) catch _ { return }
+    }
+
+    panic("every word has a puzzle of its own")
+  }
+
+  expect parts[0].puzzle.grid.shape == shape
+  expect_whole_puzzles(parts, request, spelled)
+}
