@@ -8,8 +8,13 @@ import ./puzzle { Part, Request }
 import ./sharing { Families }
 import ./watchlist { Watchlist }
 
-// A trial of whether some words fit gets this percentage of the rounds that a finished puzzle does.
-const fresh_trial_percent = 20
+// A finished puzzle gets as many rounds as this many trials of an even share, or offers of a word.
+// Many quick offers find more room than a few long ones.
+const trials_per_puzzle = 5
+const offers_per_puzzle = 1_000
+
+// The search gives up on having one grid fewer after this many offers in a row that get no closer.
+const patience_for_fewer = 1_000
 
 type Search { request: read Request, families: read Families, shape: Shape, effort: Int }
 
@@ -23,7 +28,11 @@ pub fn fit(
   edit rng: Rng,
 ) -> List<Part> {
   search = Search { request, families, shape, effort }
-  parts = search.enough_parts(fewest, edit rng)
+  var parts = search.enough_parts(fewest, edit rng)
+  while parts.size > fewest and search.with_one_fewer(parts, edit rng) is some(fewer) {
+    parts = fewer
+  }
+
   parts.sorted_by(part => part.positions[0]).map(part => search.polished(part, edit rng))
 }
 
@@ -41,7 +50,7 @@ fn Search.enough_parts(self, fewest: Size, edit rng: Rng) -> List<Part> {
 fn Search.fit_all(self, groups: [List<Size>], edit rng: Rng) -> List<Part>? {
   var parts = List<Part>()
   for group in groups.sorted_by(group => -@letter_count(group)) {
-    spots = @squeezed(group, Map(), @lengths(), fresh_trial_percent, edit rng)
+    spots = @squeezed(group, Map(), @first_weights(), trials_per_puzzle, edit rng)
     if spots.has(none) { return none }
     parts.push(try @finished(group, spots, edit rng))
   }
@@ -70,13 +79,73 @@ fn Search.each_alone(self, edit rng: Rng) -> List<Part> {
   parts
 }
 
+fn Search.with_one_fewer(self, parts: [Part], edit rng: Rng) -> List<Part>? {
+  var others = parts.sorted_by(part => @letter_count(part.positions))
+  emptiest = others.remove(0)
+  @rehoused(others, emptiest.positions, patience_for_fewer, edit rng)
+}
+
+// Finds homes for the waiting words. A word may push out
+// others that weigh no more than it does, which then wait in turn. It gains weight with each offer,
+// so one that's hard to place comes to push out several that are easy.
+fn Search.rehoused(
+  self,
+  take parts: List<Part>,
+  take waiting: List<Size>,
+  patience: Int,
+  edit rng: Rng,
+) -> List<Part>? {
+  var weights = @first_weights(), offers = List.filled(weights.size, 0)
+  var least_waiting = @letter_count(waiting), patience_left = patience
+  while rng.choice(waiting) is some(word) {
+    if patience_left == 0 { return none }
+    patience_left -= 1
+
+    // The likeliest grid comes first, and more of the others are tried as the offers fail.
+    offers[word] += 1
+    rivals = Set.of(@families.rivals[word])
+    ranked = sharing.positions(parts.size).sorted_by(
+      i => (parts[i].positions.count(other => rivals.has(other)), @letter_count(parts[i].positions))
+    )
+    edit host = parts[ranked[rng.below(min(offers[word], parts.size))]]
+
+    group = (host.positions.filter(other => not rivals.has(other)) + [word]).sorted()
+    weights[word] += 1
+    changed = @offered(host, group, weights, edit rng) else continue
+
+    waiting = (waiting + host.positions).filter(other => not changed.positions.has(other))
+    host = changed
+    if @letter_count(waiting) < least_waiting {
+      least_waiting = @letter_count(waiting)
+      patience_left = patience
+    }
+  }
+
+  parts
+}
+
+// Returns the host with as much of the group as fits, unless that weighs less than what it had.
+fn Search.offered(self, host: Part, group: [Size], weights: [Int], edit rng: Rng) -> Part? {
+  var start = Map<Size, Spot>()
+  for i, word in host.positions { start[word] = host.puzzle.answers[i] }
+  spots = @squeezed(group, start, weights, offers_per_puzzle, edit rng)
+
+  kept = sharing.positions(group.size).filter(i => spots[i] is not none).map(i => group[i])
+  if kept == host.positions
+      or kept.sum(word => weights[word]) < host.positions.sum(word => weights[word]) {
+    return none
+  }
+
+  @finished(kept, spots.filter(spot => spot is not none), edit rng)
+}
+
 // Returns a spot for each word that found room. The search begins from those in `start`.
 fn Search.squeezed(
   self,
   group: [Size],
   start: Map<Size, Spot>,
   weights: [Int],
-  percent: Int,
+  tries_per_puzzle: Int,
   edit rng: Rng,
 ) -> List<Spot?> {
   request = @request.only(group)
@@ -86,7 +155,7 @@ fn Search.squeezed(
     if start.get(word) is some(spot) and board.spots[i] is none { _ = board.try_place(i, spot) }
   }
 
-  rounds = packing.rounds_for(board, @effort) * percent / 100
+  rounds = packing.rounds_for(board, @effort).ceil_div(tries_per_puzzle)
   packing.squeeze(edit board, group.map(word => weights[word]), rounds, edit rng)
   board.spots
 }
@@ -102,7 +171,7 @@ fn Search.polished(self, part: Part, edit rng: Rng) -> Part {
   maker.make_in(@shape, @request, part.positions, @effort, edit rng, start) catch _ { return part }
 }
 
-fn Search.lengths(self) -> List<Int> { @request.words.map(word => word.letters.size) }
+fn Search.first_weights(self) -> List<Int> { @request.words.map(word => 2 * word.letters.size) }
 
 fn Search.letter_count(self, group: [Size]) -> Int {
   group.sum(word => @request.words[word].letters.size)

@@ -289,3 +289,20 @@ test "a grid is added for words that have no room" with scenarios {
       == rows_printed([("P I G", "PIG"), ("C A T", "CAT"), ("H E N", "HEN")])
   })
 }
+
+test "a word joins the grid that has room for it" with scenarios {
+  with_tool(() => {
+    write_file("banned.txt", "gh\n")
+    result = run_command(
+      "--split -d right -s 7x1 -b banned.txt -o sheet.svg -k key.svg",
+      input: "hop\nhopping\nfrog\n",
+    )
+    expect result == CommandResult {
+      stdout: rows_printed([("H O P F R O G", "HOP   FROG"), ("H O P P I N G", "HOPPING")]),
+      stderr: "2 words with 0 crossings, 7x1\n1 word with 0 crossings, 7x1\n",
+    }
+
+    expect read_file("key.svg")?.count("class=\"answer\"") == 3
+    expect read_file("sheet.svg")?.contains("Puzzle 2 of 2") == true
+  })
+}

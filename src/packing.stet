@@ -15,7 +15,6 @@ const stray_chance = 0.1
 const interruption_chance = 0.1
 const first_temperature = 1.3
 const last_temperature = 0.3
-const squeezing_temperature = 0.6
 
 // The faults are missing words, message letters with no square, and words that the message spells.
 // The merit is the crossings, less a fraction of one if the message can be read without solving.
@@ -78,7 +77,7 @@ pub fn squeeze(edit board: Board, weights: [Int], rounds: Int, edit rng: Rng) {
     rearrange(edit board, edit rng)
     clear_room_for_message(edit board, edit rng)
     score = tightness_of(edit board, weights)
-    if score.may_follow(current, squeezing_temperature, edit rng) {
+    if score.may_follow(current, last_temperature, edit rng) {
       current = score
     } else {
       board.restore(earlier)

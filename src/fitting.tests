@@ -1,0 +1,68 @@
+import ./samples { expect_shared, request_for }
+
+// No two of these words share a letter, so a row takes just those whose lengths add up to fit.
+fn list_with(lengths: [Int]) -> Text {
+  var words = List<Text>(), next = 0x4e00
+  for length in lengths {
+    words.push(
+      Text.from_chars(
+        List.filled_by(length, i => Char.of(u32(next + i)) else panic("it's a letter"))
+      )
+    )
+    next += length
+  }
+
+  words.join(",")
+}
+
+// Returns how many words each row has, from the fewest to the most.
+fn row_sizes(list: Str, width: Int, message: Str = "", seed: Int = 1) -> List<Int> {
+  request = request_for(list, directions: [:right], message: message)
+  families = Families(request.words)
+  var rng = random.new(seed)
+  parts = fit(
+    request,
+    families,
+    families.longest_chain().size,
+    Shape { width, height: 1 },
+    20_000,
+    edit rng,
+  )
+  expect_shared(parts.map(part => part.positions), request.words)
+  parts.map(part => Int(part.positions.size)).sorted()
+}
+
+data Row { words: Int, letters: Int }
+
+// Tries every way to put words of these lengths in rows, and returns the fewest rows.
+fn fewest_rows(lengths: [Int], room: Int, rows: [Row] = []) -> Int {
+  length = lengths.first() else return rows.size
+  var best = fewest_rows(lengths[1..], room, rows + [Row { words: 1, letters: length }])
+  for i, row in rows {
+    if row.letters + length > room { continue }
+    var joined = copy rows
+    joined[i] = Row { words: row.words + 1, letters: row.letters + length }
+    best = min(best, fewest_rows(lengths[1..], room, joined))
+  }
+
+  best
+}
+
+type Length = Int where 1 <= it <= 7
+
+test "words take as few rows as trying everything" (
+  lengths: [Length; 7],
+  has_message: Bool,
+  seed: Int,
+) {
+  message = if has_message { "hi" } else { "" }
+  widths = lengths.map(length => Int(length))
+  expect row_sizes(list_with(widths), 8 + message.size, message, seed).size
+    == fewest_rows(widths, 8)
+}
+
+// Giving each word the first row with room, from the longest down, would need a fourth.
+expect row_sizes(list_with([5, 5, 4, 4, 3, 3, 3, 3]), 10).size == 3
+
+// AT's row has to take all that CAT, HAT and BAT leave no room for.
+expect row_sizes("cat, hat, bat, at, mow, fig", 9) == [3, 3]
