@@ -16,6 +16,10 @@ const offers_per_puzzle = 1_000
 // The search gives up on having one grid fewer after this many offers in a row that get no closer.
 const patience_for_fewer = 1_000
 
+// The same, for evening out two grids. With many grids, their pairs share the patience in all.
+const patience_for_pair = 300
+const patience_for_all_pairs = 8_000
+
 type Search { request: read Request, families: read Families, shape: Shape, effort: Int }
 
 // Returns at least `fewest` parts, in the order of their first words.
@@ -33,6 +37,7 @@ pub fn fit(
     parts = fewer
   }
 
+  search.even_out(edit parts, edit rng)
   parts.sorted_by(part => part.positions[0]).map(part => search.polished(part, edit rng))
 }
 
@@ -82,16 +87,67 @@ fn Search.each_alone(self, edit rng: Rng) -> List<Part> {
 fn Search.with_one_fewer(self, parts: [Part], edit rng: Rng) -> List<Part>? {
   var others = parts.sorted_by(part => @letter_count(part.positions))
   emptiest = others.remove(0)
-  @rehoused(others, emptiest.positions, patience_for_fewer, edit rng)
+  capacities = List.filled(others.size, Int(@request.words.size))
+  @rehoused(others, emptiest.positions, capacities, patience_for_fewer, edit rng)
 }
 
-// Finds homes for the waiting words. A word may push out
+// Goes on until it has failed to even out every two grids that differ by two words or more.
+fn Search.even_out(self, edit parts: List<Part>, edit rng: Rng) {
+  var failed = Set<(List<Size>, List<Size>)>(), is_done = false
+  while not is_done {
+    is_done = true
+    for larger in 0..parts.size {
+      for smaller in 0..parts.size {
+        if parts[larger].positions.size < parts[smaller].positions.size + 2 { continue }
+        pair = (parts[larger].positions, parts[smaller].positions)
+        if failed.has(pair) { continue }
+        if @more_even(parts, larger, smaller, edit rng) is some(evened) {
+          parts = evened
+          is_done = false
+        } else {
+          _ = failed.add(pair)
+        }
+      }
+    }
+  }
+}
+
+// Takes a word from the larger grid, and lets only the smaller one grow. The word may go there
+// itself, or make way for others that do.
+fn Search.more_even(
+  self,
+  parts: [Part],
+  larger: Size,
+  smaller: Size,
+  edit rng: Rng,
+) -> List<Part>? {
+  giver = parts[larger]
+  moved = try giver.positions
+    .filter(word => not @families.rivals[word].any(rival => parts[smaller].positions.has(rival)))
+    .min_by(word => @letter_count([word]))
+  rest = giver.positions.filter(word => word != moved)
+  var start = copy parts
+  start[larger] = try @refitted(giver, rest, @first_weights(), 1, edit rng)
+  waiting = giver.positions.filter(word => not start[larger].positions.has(word))
+
+  var capacities = parts.map(part => Int(part.positions.size))
+  capacities[larger] = rest.size
+  capacities[smaller] = rest.size
+  patience = min(patience_for_pair, patience_for_all_pairs.ceil_div(parts.size * parts.size))
+  evened = try @rehoused(start, waiting, capacities, patience, edit rng)
+  if unevenness(evened) < unevenness(parts) { evened } else { none }
+}
+
+fn unevenness(parts: [Part]) -> Int { parts.sum(part => part.positions.size * part.positions.size) }
+
+// Finds homes for the waiting words, with no more in a grid than its capacity. A word may push out
 // others that weigh no more than it does, which then wait in turn. It gains weight with each offer,
 // so one that's hard to place comes to push out several that are easy.
 fn Search.rehoused(
   self,
   take parts: List<Part>,
   take waiting: List<Size>,
+  capacities: [Int],
   patience: Int,
   edit rng: Rng,
 ) -> List<Part>? {
@@ -105,13 +161,20 @@ fn Search.rehoused(
     offers[word] += 1
     rivals = Set.of(@families.rivals[word])
     ranked = sharing.positions(parts.size).sorted_by(
-      i => (parts[i].positions.count(other => rivals.has(other)), @letter_count(parts[i].positions))
+      i => (
+        parts[i].positions.count(other => rivals.has(other)),
+        parts[i].positions.size >= capacities[i],
+        @letter_count(parts[i].positions),
+      )
     )
-    edit host = parts[ranked[rng.below(min(offers[word], parts.size))]]
+    chosen = ranked[rng.below(min(offers[word], parts.size))]
+    edit host = parts[chosen]
 
-    group = (host.positions.filter(other => not rivals.has(other)) + [word]).sorted()
+    var group = host.positions.filter(other => not rivals.has(other))
+    if group.size >= capacities[chosen] { _ = group.remove(rng.below(group.size)) }
     weights[word] += 1
-    changed = @offered(host, group, weights, edit rng) else continue
+    had = host.positions.sum(other => weights[other])
+    changed = @refitted(host, (group + [word]).sorted(), weights, had, edit rng) else continue
 
     waiting = (waiting + host.positions).filter(other => not changed.positions.has(other))
     host = changed
@@ -124,18 +187,21 @@ fn Search.rehoused(
   parts
 }
 
-// Returns the host with as much of the group as fits, unless that weighs less than what it had.
-fn Search.offered(self, host: Part, group: [Size], weights: [Int], edit rng: Rng) -> Part? {
+// Returns the host with as much of the group as fits, unless that's no change or weighs too little.
+fn Search.refitted(
+  self,
+  host: Part,
+  group: [Size],
+  weights: [Int],
+  min_weight: Int,
+  edit rng: Rng,
+) -> Part? {
   var start = Map<Size, Spot>()
   for i, word in host.positions { start[word] = host.puzzle.answers[i] }
   spots = @squeezed(group, start, weights, offers_per_puzzle, edit rng)
 
   kept = sharing.positions(group.size).filter(i => spots[i] is not none).map(i => group[i])
-  if kept == host.positions
-      or kept.sum(word => weights[word]) < host.positions.sum(word => weights[word]) {
-    return none
-  }
-
+  if kept == host.positions or kept.sum(word => weights[word]) < min_weight { return none }
   @finished(kept, spots.filter(spot => spot is not none), edit rng)
 }
 

@@ -34,15 +34,17 @@ fn row_sizes(list: Str, width: Int, message: Str = "", seed: Int = 1) -> List<In
 
 data Row { words: Int, letters: Int }
 
-// Tries every way to put words of these lengths in rows, and returns the fewest rows.
-fn fewest_rows(lengths: [Int], room: Int, rows: [Row] = []) -> Int {
-  length = lengths.first() else return rows.size
-  var best = fewest_rows(lengths[1..], room, rows + [Row { words: 1, letters: length }])
+// Tries every way to put words of these lengths in rows. Returns the fewest rows, and for those,
+// the least sum of the squares of their sizes, which is lower the more even they are.
+fn best_rows(lengths: [Int], room: Int, rows: [Row] = []) -> (Int, Int) {
+  length = lengths.first() else return (rows.size, rows.sum(row => row.words * row.words))
+  var best = best_rows(lengths[1..], room, rows + [Row { words: 1, letters: length }])
   for i, row in rows {
     if row.letters + length > room { continue }
     var joined = copy rows
     joined[i] = Row { words: row.words + 1, letters: row.letters + length }
-    best = min(best, fewest_rows(lengths[1..], room, joined))
+    other = best_rows(lengths[1..], room, joined)
+    if other < best { best = other }
   }
 
   best
@@ -50,19 +52,23 @@ fn fewest_rows(lengths: [Int], room: Int, rows: [Row] = []) -> Int {
 
 type Length = Int where 1 <= it <= 7
 
-test "words take as few rows as trying everything" (
+test "words take as few rows, and as even ones, as trying everything" (
   lengths: [Length; 7],
   has_message: Bool,
   seed: Int,
 ) {
   message = if has_message { "hi" } else { "" }
   widths = lengths.map(length => Int(length))
-  expect row_sizes(list_with(widths), 8 + message.size, message, seed).size
-    == fewest_rows(widths, 8)
+  sizes = row_sizes(list_with(widths), 8 + message.size, message, seed)
+  expect (sizes.size, sizes.sum(size => size * size)) == best_rows(widths, 8)
 }
 
+// No one word can move between these rows if the long ones are together.
+expect row_sizes(list_with([6, 2, 6, 2, 2, 2, 2, 2]), 12, seed: each(1..6)) == [4, 4]
+expect row_sizes(list_with([8, 2, 2, 2, 2]), 8) == [1, 4]
+
 // Giving each word the first row with room, from the longest down, would need a fourth.
-expect row_sizes(list_with([5, 5, 4, 4, 3, 3, 3, 3]), 10).size == 3
+expect row_sizes(list_with([5, 5, 4, 4, 3, 3, 3, 3]), 10) == [2, 3, 3]
 
 // AT's row has to take all that CAT, HAT and BAT leave no room for.
 expect row_sizes("cat, hat, bat, at, mow, fig", 9) == [3, 3]
