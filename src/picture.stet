@@ -149,19 +149,22 @@ fn column_width(words: [Word]) -> Int {
 
 fn Page.height(self) -> Int { max(@bottom, @earlier_bottom) + margin }
 
-// Numbers the next panel if there are several, and leaves room for its grid.
+// Leaves room for the next panel's grid. A lone grid is centered. One of several is numbered, and
+// lines up with its words, so that they can't be taken for a neighbor's.
 fn Page.start_panel(edit self, index: Int, grid: Grid) {
-  column = index % @layout.columns
-  @earlier_bottom = max(@earlier_bottom, @bottom)
-  @left = margin + column * (@layout.panel_width + panel_gap)
-  @grid_left = @left + (@layout.panel_width - grid.shape.width * square_size) / 2
-  if @layout.panel_count > 1 {
+  if @layout.panel_count == 1 {
+    @grid_left = margin + (@layout.panel_width - grid.shape.width * square_size) / 2
+  } else {
+    column = index % @layout.columns
+    @earlier_bottom = max(@earlier_bottom, @bottom)
+    @left = margin + column * (@layout.panel_width + panel_gap)
+    @grid_left = @left
     if column == 0 {
       @grid_top = @earlier_bottom + label_height + if index > 0 { panel_gap } else { 0 }
     }
 
     @elements.push("""
-      <text x="{@left + @layout.panel_width / 2}" y="{@grid_top - 18}" font-size="17" font-weight="bold" text-anchor="middle">{printout.label(index, @layout.panel_count)}</text>
+      <text x="{@left}" y="{@grid_top - 18}" font-size="17" font-weight="bold">{printout.label(index, @layout.panel_count)}</text>
       """)
   }
 

@@ -268,6 +268,7 @@ fn panels_of(view: View, count: Int) -> List<View> {
   expect panels.size == count
   for i, panel in panels {
     expect panel.area.top == panel.marks[0].area().top
+    expect panel.marks[0].area().left - panel.area.left < 10.0
     for earlier in panels[..i] {
       expect panel.area.top >= earlier.area.bottom + 30.0
         or (panel.area.top == earlier.area.top and panel.area.left >= earlier.area.right + 30.0)
