@@ -20,6 +20,12 @@ const patience_for_fewer = 1_000
 const patience_for_pair = 300
 const patience_for_all_pairs = 8_000
 
+// How often a word is offered to the likeliest grid once offers have begun to fail.
+const likeliest_chance = 0.25
+
+// Offers to a small grid are quick, so a search that gives up there has time to start again.
+const effort_per_attempted_square = 60_000
+
 type Search { request: read Request, families: read Families, shape: Shape, effort: Int }
 
 // Returns at least `fewest` parts, in the order of their first words.
@@ -33,7 +39,8 @@ pub fn fit(
 ) -> List<Part> {
   search = Search { request, families, shape, effort }
   var parts = search.enough_parts(fewest, edit rng)
-  while parts.size > fewest and search.with_one_fewer(parts, edit rng) is some(fewer) {
+  while parts.size > fewest
+      and search.attempt(() => search.with_one_fewer(parts, edit rng)) is some(fewer) {
     parts = fewer
   }
 
@@ -55,7 +62,7 @@ fn Search.enough_parts(self, fewest: Size, edit rng: Rng) -> List<Part> {
 fn Search.fit_all(self, groups: [List<Size>], edit rng: Rng) -> List<Part>? {
   var parts = List<Part>()
   for group in groups.sorted_by(group => -@letter_count(group)) {
-    spots = @squeezed(group, Map(), @first_weights(), trials_per_puzzle, edit rng)
+    spots = @squeezed(group, Map(), @lengths(), trials_per_puzzle, edit rng)
     if spots.has(none) { return none }
     parts.push(try @finished(group, spots, edit rng))
   }
@@ -84,11 +91,21 @@ fn Search.each_alone(self, edit rng: Rng) -> List<Part> {
   parts
 }
 
+// Returns the first improvement that's found in as many attempts as there's time for.
+fn Search.attempt(self, improve: fn() -> List<Part>?) -> List<Part>? {
+  for _ in 0..max(1, @effort / effort_per_attempted_square / @shape.area()) {
+    if improve() is some(parts) { return parts }
+  }
+
+  none
+}
+
+// The grid that goes is the one whose words are easiest to move, being few and short.
 fn Search.with_one_fewer(self, parts: [Part], edit rng: Rng) -> List<Part>? {
-  var others = parts.sorted_by(part => @letter_count(part.positions))
-  emptiest = others.remove(0)
+  var others = parts.sorted_by(part => part.positions.sum(word => @letter_count([word]).pow(2)))
+  easiest = others.remove(0)
   capacities = List.filled(others.size, Int(@request.words.size))
-  @rehoused(others, emptiest.positions, capacities, patience_for_fewer, edit rng)
+  @rehoused(others, easiest.positions, capacities, patience_for_fewer, edit rng)
 }
 
 // Goes on until it has failed to even out every two grids that differ by two words or more.
@@ -101,7 +118,7 @@ fn Search.even_out(self, edit parts: List<Part>, edit rng: Rng) {
         if parts[larger].positions.size < parts[smaller].positions.size + 2 { continue }
         pair = (parts[larger].positions, parts[smaller].positions)
         if failed.has(pair) { continue }
-        if @more_even(parts, larger, smaller, edit rng) is some(evened) {
+        if @attempt(() => @more_even(parts, larger, smaller, edit rng)) is some(evened) {
           parts = evened
           is_done = false
         } else {
@@ -127,7 +144,7 @@ fn Search.more_even(
     .min_by(word => @letter_count([word]))
   rest = giver.positions.filter(word => word != moved)
   var start = copy parts
-  start[larger] = try @refitted(giver, rest, @first_weights(), 1, edit rng)
+  start[larger] = try @refitted(giver, rest, @lengths(), 1, edit rng)
   waiting = giver.positions.filter(word => not start[larger].positions.has(word))
 
   var capacities = parts.map(part => Int(part.positions.size))
@@ -151,23 +168,23 @@ fn Search.rehoused(
   patience: Int,
   edit rng: Rng,
 ) -> List<Part>? {
-  var weights = @first_weights(), offers = List.filled(weights.size, 0)
+  // A word gains the weight of a letter in as many offers as there are grids to try.
+  var weights = @lengths().map(length => length * parts.size)
   var least_waiting = @letter_count(waiting), patience_left = patience
   while rng.choice(waiting) is some(word) {
     if patience_left == 0 { return none }
-    patience_left -= 1
 
-    // The likeliest grid comes first, and more of the others are tried as the offers fail.
-    offers[word] += 1
     rivals = Set.of(@families.rivals[word])
-    ranked = sharing.positions(parts.size).sorted_by(
+    likeliest = sharing.positions(parts.size).min_by(
       i => (
         parts[i].positions.count(other => rivals.has(other)),
         parts[i].positions.size >= capacities[i],
         @letter_count(parts[i].positions),
       )
-    )
-    chosen = ranked[rng.below(min(offers[word], parts.size))]
+    ) else panic("there's a grid to go to")
+    is_likeliest = patience_left == patience or rng.chance(likeliest_chance)
+    chosen = if is_likeliest { likeliest } else { rng.below(parts.size) }
+    patience_left -= 1
     edit host = parts[chosen]
 
     var group = host.positions.filter(other => not rivals.has(other))
@@ -237,7 +254,7 @@ fn Search.polished(self, part: Part, edit rng: Rng) -> Part {
   maker.make_in(@shape, @request, part.positions, @effort, edit rng, start) catch _ { return part }
 }
 
-fn Search.first_weights(self) -> List<Int> { @request.words.map(word => 2 * word.letters.size) }
+fn Search.lengths(self) -> List<Int> { @request.words.map(word => word.letters.size) }
 
 fn Search.letter_count(self, group: [Size]) -> Int {
   group.sum(word => @request.words[word].letters.size)

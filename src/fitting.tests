@@ -16,7 +16,13 @@ fn list_with(lengths: [Int]) -> Text {
 }
 
 // Returns how many words each row has, from the fewest to the most.
-fn row_sizes(list: Str, width: Int, message: Str = "", seed: Int = 1) -> List<Int> {
+fn row_sizes(
+  list: Str,
+  width: Int,
+  message: Str = "",
+  seed: Int = 1,
+  effort: Int = 20_000,
+) -> List<Int> {
   request = request_for(list, directions: [:right], message: message)
   families = Families(request.words)
   var rng = random.new(seed)
@@ -25,7 +31,7 @@ fn row_sizes(list: Str, width: Int, message: Str = "", seed: Int = 1) -> List<In
     families,
     families.longest_chain().size,
     Shape { width, height: 1 },
-    20_000,
+    effort,
     edit rng,
   )
   expect_shared(parts.map(part => part.positions), request.words)
@@ -72,3 +78,14 @@ expect row_sizes(list_with([5, 5, 4, 4, 3, 3, 3, 3]), 10) == [2, 3, 3]
 
 // AT's row has to take all that CAT, HAT and BAT leave no room for.
 expect row_sizes("cat, hat, bat, at, mow, fig", 9) == [3, 3]
+
+// The last rows to go hold two short words, and many emptier rows have no room for those to move.
+test "short words are parted to fill the room beside long ones" {
+  lengths = [3, 6, 7, 4].flat_map(length => List.filled(40, length))
+  expect row_sizes(list_with(lengths), 10, effort: packing.usual_effort).size == 80
+}
+
+test "a sharing that leaves no square over is found" {
+  list = list_with([2, 4, 5, 2, 3, 3, 5, 3, 9])
+  expect row_sizes(list, 9, seed: each(1..4), effort: packing.usual_effort) == [1, 2, 3, 3]
+}
