@@ -76,6 +76,40 @@ pub fn rivals(listed: [Word]) -> List<List<Size>> {
   found
 }
 
+// Whether no two of the words at these positions could share a grid.
+pub fn are_all_rivals(positions: [Size], listed: [Word]) -> Bool {
+  claim if result { is_chain(positions, listed) }
+
+  for i, position in positions {
+    invariant is_chain(positions[..i], listed)
+
+    word = listed.get(position) else return false
+    for earlier in positions[..i] {
+      if earlier == position or not are_nested(word, listed[earlier]) { return false }
+    }
+  }
+
+  true
+}
+
+pub spec fn is_chain(positions: [Size], listed: [Word]) -> Bool {
+  (every position in positions { position < listed.size }) and every i, a in positions {
+    every j, b in positions {
+      i == j
+        or (a != b and (lies_inside(listed[a], listed[b]) or lies_inside(listed[b], listed[a])))
+    }
+  }
+}
+
+fn are_nested(a: Word, b: Word) -> Bool {
+  claim result == (lies_inside(a, b) or lies_inside(b, a))
+
+  has_run(b.letters, a.letters)
+    or has_run(b.letters, a.letters.reversed())
+    or has_run(a.letters, b.letters)
+    or has_run(a.letters, b.letters.reversed())
+}
+
 // Returns the position of a word that holds `inner`, other than the one at `skipped`.
 fn find_outer(inner: Word, listed: [Word], skipped: Int?) -> Size? {
   claim if result is some(at) {

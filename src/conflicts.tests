@@ -23,3 +23,9 @@ expect banned_inside("hell, dog, nip", "shell, dog, spin")
 
 expect rivals(parse_spelling_list("star, dog, rat, tar, at"))
   == [[2, 3, 4], [], [0, 3, 4], [0, 2, 4], [0, 2, 3]]
+
+test "a chain has only words that are each other's rivals" {
+  listed = parse_spelling_list("star, dog, rat, tar, at")
+  expect are_all_rivals([4, 0, 2, 3], listed)
+  expect not are_all_rivals(each([0, 1], [0, 2, 0], [0, 5]), listed)
+}

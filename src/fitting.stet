@@ -2,7 +2,7 @@
 import random { Rng }
 import ./board { Board }
 import ./grid { Shape, Spot }
-import ./maker { Impossible, Problem }
+import ./maker { Impossible, Problem, are_from_search }
 import ./packing
 import ./puzzle { Part, Request }
 import ./sharing { Families }
@@ -37,6 +37,8 @@ pub fn fit(
   effort: Int,
   edit rng: Rng,
 ) -> List<Part> {
+  claim if fails Impossible(e) { are_from_search(e.problems) }
+
   search = Search { request, families, shape, effort }
   var parts = search.enough_parts(fewest, edit rng)
   while parts.size > fewest
@@ -50,6 +52,8 @@ pub fn fit(
 
 // Shares the words evenly among more and more grids, until they all fit.
 fn Search.enough_parts(self, fewest: Size, edit rng: Rng) -> List<Part> {
+  claim if fails Impossible(e) { are_from_search(e.problems) }
+
   var count = fewest
   while count < @request.words.size {
     if @fit_all(@families.share(count), edit rng) is some(parts) { return parts }
@@ -73,6 +77,8 @@ fn Search.fit_all(self, groups: [List<Size>], edit rng: Rng) -> List<Part>? {
 // If the message is too long, it lacks the most squares beside the longest word, so only that
 // shortfall is given.
 fn Search.each_alone(self, edit rng: Rng) -> List<Part> {
+  claim if fails Impossible(e) { are_from_search(e.problems) }
+
   var parts = List<Part>(), problems = List<Problem>()
   for word in sharing.positions(@request.words.size).sorted_by(word => -@letter_count([word])) {
     part = maker.make_in(@shape, @request, [word], @effort, edit rng) catch e {

@@ -1,6 +1,7 @@
 // The wordsearch command. Only this module reads or writes anything.
 import cli
 import io
+import ./maker
 import ./options { Options }
 import ./picture { Panel }
 import ./printout
@@ -127,6 +128,10 @@ fn run(options: Options) {
     shape == options.size?.shape
       and asked.directions == options.directions.allowed
       and may_split == options.split
+  }
+
+  claim before maker.make(asked, shape, _, _) {
+    shape == options.size?.shape and asked.directions == options.directions.allowed
   }
 
   refuse_to_replace_lists(options)

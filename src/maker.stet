@@ -73,14 +73,21 @@ pub fn make(
   puzzle
 }
 
-spec fn names_every_misfit(problems: [Problem], request: Request, shape: Shape?) -> Bool {
-  names_nested_words(problems, request)
-    and names_nested_bans(problems, request)
-    and every word in request.words {
-      if shape is some(chosen) and is_too_long(word, request, chosen) {
-        problems.has(:too_long(word, chosen))
-      }
+pub spec fn names_every_misfit(problems: [Problem], request: Request, shape: Shape?) -> Bool {
+  names_nested_words(problems, request) and names_every_hopeless_word(problems, request, shape)
+}
+
+// These are the misfits that no sharing among grids can help.
+pub spec fn names_every_hopeless_word(
+  problems: [Problem],
+  request: Request,
+  shape: Shape?,
+) -> Bool {
+  names_nested_bans(problems, request) and every word in request.words {
+    if shape is some(chosen) and is_too_long(word, request, chosen) {
+      problems.has(:too_long(word, chosen))
     }
+  }
 }
 
 spec fn names_nested_words(problems: [Problem], request: Request) -> Bool {
@@ -108,7 +115,7 @@ spec fn is_too_long(word: Word, request: Request, shape: Shape) -> Bool {
 }
 
 // Nothing is claimed of the problems that the search reports, since it isn't exhaustive.
-spec fn is_fair(problem: Problem, request: Request, shape: Shape?) -> Bool {
+pub spec fn is_fair(problem: Problem, request: Request, shape: Shape?) -> Bool {
   match problem {
     :nested_word(nesting) => lies_inside(nesting.inner, nesting.outer)
       and any i, inner in request.words {
@@ -123,7 +130,7 @@ spec fn is_fair(problem: Problem, request: Request, shape: Shape?) -> Bool {
   }
 }
 
-spec fn are_from_search(problems: [Problem]) -> Bool {
+pub spec fn are_from_search(problems: [Problem]) -> Bool {
   problems.size > 0 and every problem in problems {
     problem is not :nested_word(_) | :nested_ban(_) | :too_long(_, _)
   }

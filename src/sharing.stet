@@ -18,7 +18,11 @@ pub fn Families.new(listed: [Word]) -> Families {
   Families { rivals, depths: depths.map(depth => depth else panic("every word was visited")) }
 }
 
-pub fn positions(count: Size) -> List<Size> { List.filled_by(count, position => Size(position)) }
+pub fn positions(count: Size) -> List<Size> {
+  claim result.size == count and every i, position in result { position == i }
+
+  List.filled_by(count, position => Size(position))
+}
 
 // Returns a word of each depth. They're all rivals, so no sharing has fewer grids than this.
 pub fn Families.longest_chain(self) -> List<Size> {
