@@ -16,6 +16,10 @@ STEPS = {
 SPELLING_LIST = """because friend necessary separate believe rhythm island library February
     weather thought straight calendar surprise different beautiful level neighbor science
     minute""".upper().split()
+MORE_WORDS = """apple garden window pencil school teacher yellow orange purple monkey rabbit turtle
+    winter summer spring autumn forest river mountain ocean planet rocket castle dragon basket
+    button candle dinner engine family guitar hammer jacket kitten ladder market number pocket
+    queen shadow""".upper().split()
 
 
 def find_all(grid, words):
@@ -34,13 +38,28 @@ def find_all(grid, words):
     return found
 
 
-def read_picture(path, grid, words):
+def panels_of(path, count):
+    """Cuts a picture at each grid's number, into a picture for each grid."""
+    root = xml.parse(path).getroot()
+    if count == 1:
+        return [root]
+
+    panels = []
+    for element in root:
+        if element.text == f"Puzzle {len(panels) + 1} of {count}":
+            panels.append(xml.Element(root.tag, root.attrib))
+        if panels:
+            panels[-1].append(element)
+    assert len(panels) == count
+    return panels
+
+
+def read_picture(root, grid, words):
     """Checks that the picture shows the grid and the word list. Returns the squares inside each of
     its loops, and those that are highlighted."""
-    root = xml.parse(path).getroot()
     drawn = {
         (int(text.get("x")), int(text.get("y")) - 8): text.text
-        for text in root.find(SVG + "g[@id='letters']")
+        for text in root.find(SVG + "g")
     }
     left, top = min(drawn)
     assert drawn == {(left + 40 * x, top + 40 * y): letter for (x, y), letter in grid.items()}
@@ -72,16 +91,30 @@ def read_picture(path, grid, words):
     return loops, highlights
 
 
-def check(words, banned, directions, message="", size=None):
+def check(words, banned, directions, message="", size=None, split=False):
+    """Returns the words and the crossings of each puzzle."""
     with open("banned.txt", "w", encoding="utf-8") as file:
         file.write("\n".join(banned))
     command = [os.environ["PROGRAM"], "-b", "banned.txt", "-d", ",".join(directions), "-m", message]
     command += ["-k", "key.svg", "-o", "sheet.svg"] + (["-s", size] if size else [])
+    command += ["--split"] if split else []
     run = subprocess.run(command, input="\n".join(words), capture_output=True, encoding="utf-8")
     assert run.returncode == 0, run.stderr
 
-    printed_grid, printed_list, _ = run.stdout.split("\n\n")
-    assert printed_list.split() == words
+    printouts = re.split(r"\n?Puzzle \d+ of \d+\n\n", run.stdout)[1:] if split else [run.stdout]
+    keys, sheets = panels_of("key.svg", len(printouts)), panels_of("sheet.svg", len(printouts))
+    groups = [solve(*shown, banned, directions, message) for shown in zip(printouts, keys, sheets)]
+    assert sorted(sum(groups, [])) == sorted(words)
+    assert all(group == sorted(group, key=words.index) for group in groups)
+    crossings = [int(n.replace(",", "")) for n in re.findall(r"([\d,]+) crossing", run.stderr)]
+    assert len(crossings) == len(groups)
+    return groups, crossings
+
+
+def solve(printout, key, sheet, banned, directions, message):
+    """Checks one puzzle and its pictures, and returns its words."""
+    printed_grid, printed_list, _ = printout.split("\n\n")
+    words = printed_list.split()
     rows = printed_grid.split("\n")
     grid = {(x, y): letter for y, row in enumerate(rows) for x, letter in enumerate(row.split())}
     found = find_all(grid, words + banned)
@@ -96,9 +129,9 @@ def check(words, banned, directions, message="", size=None):
     hidden = list(filter(str.isalpha, message.upper()))
     message_squares = [square for square in grid if square not in covered][: len(hidden)]
     assert [grid[square] for square in message_squares] == hidden
-    assert read_picture("key.svg", grid, words) == (answers, message_squares)
-    assert read_picture("sheet.svg", grid, words) == ({}, [])
-    return int(re.search(r"([\d,]+) crossing", run.stderr)[1].replace(",", ""))
+    assert read_picture(key, grid, words) == (answers, message_squares)
+    assert read_picture(sheet, grid, words) == ({}, [])
+    return words
 
 
 def made_up_words(count, length, rng):
@@ -109,7 +142,8 @@ def made_up_words(count, length, rng):
     return list(words.values())
 
 
-assert check(SPELLING_LIST, ["HELL", "FAT"], list(STEPS)) >= 30
+_, [crossings] = check(SPELLING_LIST, ["HELL", "FAT"], list(STEPS))
+assert crossings >= 30
 check(SPELLING_LIST, ["HELL"], ["right", "down"], "Hello, friend & <all>!", "20x12")
 check(["I", "EYE", "NOON", "ΓΆΤΑ", "ÉTÉ"], ["NN", "YY"], ["up-left", "left"])
 
@@ -118,3 +152,14 @@ many = made_up_words(1000, 8, rng)
 haystack = " ".join(many + [word[::-1] for word in many])
 rude = [word for word in made_up_words(20_000, 5, rng) if word not in haystack]
 check(many, rude, list(STEPS), "A very large puzzle")
+
+families = "HOP HOPPING WAS SAW AT CAT SCATTER ACTION FRACTION".split()
+groups, _ = check(families, ["HELL"], ["right", "down"], "Hello, I saw a cat!", split=True)
+assert [len(group) for group in groups] == [3, 3, 3]
+
+usual = ["right", "down", "down-right"]
+groups, crossings = check(SPELLING_LIST + MORE_WORDS, ["HELL"], usual, "Well done", "10", True)
+assert [len(group) for group in groups] == [15] * 4 and min(crossings) >= 10
+
+beginnings = sorted({word[:length] for word in many[:200] for length in (3, 6)})
+check(many + beginnings, [], usual, split=True)
