@@ -64,16 +64,13 @@ test "a lone word is hidden among the whole list's letters" (seed: Int) {
   expect Set.of(parts[0].puzzle.grid.letters) == Set.of("CATERPILLAR".char_list())
 }
 
-// One letter has no beginning to plant, so the other word's would stand out.
-test "a grid has no decoys from another grid's words" {
-  parts = make(
-    request_for("q, quick"),
-    Shape { width: 12, height: 12 },
-    each(1..4),
-    may_split: true,
-    effort: slight_effort,
-  )
-  expect parts[0].puzzle.grid.letters.count(letter => letter == 'K') > 15
+// By chance, the filler spells QUIC in fewer than one of these rows.
+test "each grid's decoys come from its own words" {
+  request = request_for("k, quick", directions: [:right])
+  shape = Shape { width: 12, height: 12 }
+  parts = make(request, shape, each(1..4), may_split: true, effort: slight_effort)
+  counts = parts.map(part => Text.from_chars(part.puzzle.grid.letters).count("QUIC"))
+  expect counts[0] < 4 and counts[1] > 12
 }
 
 test "the message may spell a word in the grids that don't list it" {
