@@ -32,7 +32,7 @@
 - Without `--split`, a refusal for a word that lies inside another listed word, or that found no room, ends with a line that suggests `--split`.
 
 With `--split`:
-- If the search without `--split` makes a puzzle, that's the result. If it doesn't, there are at least two grids.
+- If the search without `--split` makes a puzzle, that's the result. If it doesn't, the result is never one grid.
 - Without `--size`, the grids are squares of one size, and no word could move to a grid with at least two fewer words and still keep rule 7.
 - With `--size`, every grid has that size. A grid is added only when the search can't fit the words and the message into fewer, and the grids are as even as the search finds room for.
 - Grids are numbered by their earliest words, and each grid's words keep the list's order.

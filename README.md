@@ -17,6 +17,7 @@ Open the pictures in a browser to print them. They replace older pictures of the
 | `-b`, `--banned` | A file of words to keep out, separated by lines, commas or spaces. It can be repeated. |
 | `-m`, `--message` | What the first leftover letters spell, from the top left. |
 | `-s`, `--size` | `15`, or `15x10` for 15 across and 10 down. The default is a square that suits the words. |
+| `--split` | Shares the words among several grids if one won't do. |
 | `-o`, `--sheet` | Where to save the pupils' sheet. |
 | `-k`, `--key` | Where to save the key, which circles every answer and highlights the message. |
 | `--seed` | The same command always makes the same puzzle. Give another number for a new one. |
@@ -27,37 +28,55 @@ If the list can't be made into a puzzle, the words in the way are named and noth
     wordsearch: RAT lies inside STAR, backwards
     wordsearch: the banned word HELL lies inside SHELL
     wordsearch: CATERPILLAR won't fit: it's too long for the 8x8 grid
+    wordsearch: try --split, which shares the words among several grids
 
 That exits with 1. A wrong option or an unreadable list exits with 2, and output that can't be written with 3.
+
+## Several grids
+HOP can't share a grid with HOPPING, nor WAS with SAW, and a long list won't fit a small grid. `--split` divides such a list for you:
+
+    echo "hop, hopping, was, saw, frog, pond" | out/wordsearch --split --sheet sheet.svg
+
+Each word goes to one grid, and each grid is a whole puzzle, with all the bans and the whole message. The sheet is still one page, and so is the key. If one grid will do, `--split` changes nothing.
+- Without `--size`, you get the fewest grids that keep such words apart, as squares of one size with the words shared evenly.
+- With `--size`, a grid is added only when the search can't fit the words and the message into fewer, and they're as even as it finds room for.
+
+A banned word inside a listed one, a word that's too long, or a message that can't be placed still stops the command. Without `--size`, no grid is added for the message's sake, so if it's refused, try giving a size.
 
 ## Limits
 **Languages** have to run left to right, with one character to a letter and the usual capitals. So ß becomes SS, and a Turkish i becomes I. A word that needs a combining mark, as in Hindi or the Greek ΐ, is refused by name. Hebrew and Arabic are accepted, but laid out from the left.
 
 **Size** has no set limit. A square takes about 80 bytes, and a huge `--size` runs out of memory instead of being refused.
 
-Twenty words take about two seconds, and so do a thousand. Ten thousand take two minutes.
+Twenty words take about two seconds, and so do a thousand. Ten thousand take two minutes. With `--split`, each grid takes up to that long again, and `--size` adds the search for room. Sixty words at `--size 10` take 10 to 20 seconds, or 50 with 20,000 banned words.
 
 ## How sure it is
-**Checked on every run,** before anything is printed or saved:
-- Each listed word reads in exactly one place, counting all eight directions, and runs in an allowed one. A palindrome counts once.
+**Checked on every run,** for every grid, before anything is printed or saved:
+- Each of its words reads in exactly one place, counting all eight directions, and runs in an allowed one. A palindrome counts once.
 - No banned word reads in any of the eight directions.
 - The leftover letters begin with the whole message.
 
-If that check ever failed, the command would stop with a panic. That the search passes it is only tested.
+When there are several grids, these are checked too:
+- Every listed word belongs to exactly one grid, and not with a word that it lies inside.
+- Without `--size`, the list has as many words that all lie inside one another as there are grids.
+
+If a check ever failed, the command would stop with a panic. That the search passes them is only tested.
 
 **Proved,** for runs that end without a panic:
 
 | What's proved | Where the proof stops |
 |-|-|
-| The check accepts a puzzle exactly when it keeps those three rules. Only such a puzzle, for the lists as they were read, is given to the code that prints and draws, and the printout, the sheet and the key all get the same one. | What that code writes is only tested. So are that every list and the message reach the check, that the grid is full and of the size that you chose, and which way each direction's name points. Letters that only look alike count as different. |
-| If a listed or a banned word lies inside another listed word, forwards or backwards, no puzzle is made, and every such word is reported. So is every word that's too long for `--size` in all the allowed directions. No word is reported in these ways unless it's true, and a refusal always has a reason. | Printing the names is only tested. |
-| When the search ends with words left out, its list of crowded-out words has just those. | That the list reaches you is only tested. Such a word may still fit in some arrangement that wasn't tried. |
+| The check accepts a puzzle exactly when it keeps the first three rules. Only such puzzles, for the lists as they were read and with each word in exactly one of them, are given to the code that prints and draws. The printout, the sheet and the key all get the same ones, in the same order. | What that code writes is only tested. So are that every list and the message reach the check, that each grid is full and of the size that you chose, and which way each direction's name points. Letters that only look alike count as different. |
+| Two words never share a grid if one lies inside the other. Without `--size`, they couldn't be kept apart in fewer grids, and without `--split` there's one grid. | With `--split`, this rests on the checks above. How even the grids are, their order, and how few there are with `--size` are only tested. |
+| If a banned word lies inside a listed word, forwards or backwards, no puzzle is made, and every such word is reported. So is every word that's too long for `--size` in all the allowed directions. So is a listed word that lies inside another, but never with `--split`. No word is reported in these ways unless it's true, and a refusal always has a reason. | Printing the names is only tested. |
+| When the search for one grid ends with words left out, its list of crowded-out words has just those. | That the list reaches you is only tested. Such a word may still fit in some arrangement that wasn't tried. |
 | For each entry of a list there's a word with its capitals, unless it's blank or the list is refused. | Splitting a file into entries, capitalizing them, telling a repeat from another word with the same capitals and choosing which characters stay out of the grid are only tested. So is reading the message. |
 | The squares that the key is given to highlight are the first leftover ones, one for each letter of the message. | Drawing the highlights is only tested. |
-| No file changes until the lists have been read and a puzzle has been made. Then only the sheet is saved to `--sheet`, and only the key to `--key`, each just after a check of what it would replace. | That check, which lets through only an older picture or an empty file, is only tested. So are the check that the two aren't one file, and writing the bytes. |
+| No file changes until the lists have been read and the puzzles have been made. Then only the sheet is saved to `--sheet`, and only the key to `--key`, each just after a check of what it would replace. | That check, which lets through only an older picture or an empty file, is only tested. So are the check that the two aren't one file, and writing the bytes. |
 
 **Only tested:** finding a puzzle at all, the number of crossings, the decoys, the filler, the options, the printed text and the pictures.
-- The picture tests read each SVG back. They check that every loop and highlight surrounds the right letters, that the sheet marks none, that both have the word list, and that no text is cut off or covered. Text widths there are estimates, and no test uses a browser.
+- The picture tests read each SVG back. They check that every loop and highlight surrounds the right letters, that the sheet marks none, that both have the word list, and that no text is cut off or covered. With several grids, they check each one, and that they stand apart. Text widths there are estimates, and no test uses a browser.
+- On short lists, the number of grids is compared with trying every way to share the words. With `--size`, that's done for grids of one row, and for how even they are too.
 - test/solve.py solves the built program's puzzles by itself, and compares its answers with the key.
 
-The search isn't exhaustive. In a very tight grid, another `--seed` may fit a word that this one didn't. If a message is refused for spelling one of your words, a narrower `--size` or more directions may break it up.
+The search isn't exhaustive. In a very tight grid, another `--seed` may fit a word that this one didn't, or need a grid fewer. If a message is refused for spelling one of your words, a narrower `--size` or more directions may break it up.
