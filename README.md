@@ -48,7 +48,7 @@ A banned word inside a listed one, a word that's too long, or a message that can
 
 **Size** has no set limit. A square takes about 80 bytes, and a huge `--size` runs out of memory instead of being refused.
 
-Twenty words take about two seconds, and so do a thousand. Ten thousand take two minutes. With `--split`, each grid takes up to that long again, and `--size` adds the search for room. Sixty words at `--size 10` take 10 to 20 seconds, or 50 with 20,000 banned words.
+Twenty words take about two seconds, and so do a thousand. Ten thousand take two minutes. With `--split`, each grid takes as long as its own words would, and `--size` adds the search for room. Sixty words at `--size 10` take 10 to 20 seconds, or 50 with 20,000 banned words.
 
 ## How sure it is
 **Checked on every run,** for every grid, before anything is printed or saved:
