@@ -1,7 +1,7 @@
 # Notes
 
 ## Open questions about the spec
-- **With `--split` and no `--size`, may the message add a grid?** We assume not, since the teacher never gets more grids than her list needs. So if no way is found to place the message in that many grids, or to fill their gaps, the command refuses, even if each word alone would do. With `--size` it adds grids.
+- **With `--no-accents`, do banned words lose their accents too?** We assume so, since a pupil would read a banned PÉDÉ in the squares P E D E. The price is that a ban on COÑO then refuses CONOCER, just as a ban on ANO refuses AÑO.
 
 ## Rules that must always hold
 1. Each of my words is shown under exactly one grid, is in that grid exactly once, and runs in a direction that I allowed. A palindrome counts once.
@@ -12,12 +12,14 @@
 6. My word lists are never overwritten.
 7. Two words never share a grid if one lies inside the other.
 8. Unless I choose a size, I never get more grids than my list needs.
+9. With `--no-accents`, no square shows an accented A to Z, whether it belongs to a word, the message, a decoy or the other filler.
+10. My pupils see each word properly spelled in the list, with its accents.
 
 ## Other rules that a user would notice
 - When a word is reported, no puzzle is made.
 - "Exactly once" counts directions that aren't allowed. So RAT lies inside STAR, and WAS and SAW can't share a grid, even one that only runs right and down.
 - A message that's shorter than the gaps takes the first ones in reading order, and decoys take the rest.
-- É isn't the same letter as E, so banning a word doesn't ban its accented look-alikes. Nor are ẞ and SS the same, or a Latin and a Cyrillic A.
+- Without `--no-accents`, É isn't the same letter as E, so banning a word doesn't ban its accented look-alikes. Nor are ẞ and SS the same, or a Latin and a Cyrillic A.
 - The sheet is saved before the key. If the key then can't be, the command fails, and an older key stays beside the new sheet.
 - Words go in the grid as capitals. Their spaces, hyphens, apostrophes and periods stay out of the grid, but show in the word list.
 - A list entry with any other non-letter, such as `1. cat`, is refused by name. That goes for banned lists too, since skipping an entry could let its word through.
@@ -34,9 +36,16 @@
 With `--split`:
 - If the search without `--split` makes a puzzle, that's the result. If it doesn't, the result is never one grid.
 - Without `--size`, the grids are squares of one size, and no word could move to a grid with at least two fewer words and still keep rule 7.
+- Without `--size`, the message never adds a grid. If no way is found to place it in the fewest grids, or to fill their gaps, the command refuses, even if each word alone would do.
 - With `--size`, every grid has that size. A grid is added only when the search can't fit the words and the message into fewer, and the grids are as even as the search finds room for.
 - Grids are numbered by their earliest words, and each grid's words keep the list's order.
 - A grid's decoys come from its own words. Another grid's word may read in it.
 - A banned word inside a listed one, a word that's too long for `--size`, or a message that can't be placed even with a word alone stops the whole command. If the message is too long, the shortfall that's given is the longest word's.
 - Each printed puzzle follows a line such as `Puzzle 1 of 3` and a blank line, and has its own summary on standard error.
 - The sheet and the key are each one picture with one heading. Grids stand side by side only where that prints their letters larger on upright A4.
+
+With `--no-accents`:
+- A letter that Unicode takes apart into one of A to Z and marks goes in the grid as that plain letter. Every other letter is treated as it is without the option.
+- That includes a letter that has no single character as a capital, such as Ẹ́ or J̌, which is refused without the option. In a message it gets one blank.
+- Rules 1, 2, 4 and 7 go by the letters in the grid. So CÔTE and CÔTÉ are two words that lie inside each other, and never one word that's listed twice.
+- The word list, the message on the key and any word that a refusal names keep their accents.
