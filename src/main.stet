@@ -94,10 +94,15 @@ fn read_list(path: Path?, parse: fn(Str) -> List<Word> fails words.NotWords) -> 
 fn read_request(options: Options) -> Request {
   claim if succeeds { result.directions == options.directions.allowed }
 
-  listed = read_list(options.words?.path(), words.parse_spelling_list)
+  accents = options.accents()
+  listed = read_list(options.words?.path(), text => words.parse_spelling_list(text, accents))
   if listed.is_empty() { fail bad_input("the spelling list has no words") }
-  banned = options.banned.flat_map(file => read_list(file.path(), words.parse_banned_list))
-  message = words.parse_message(options.message) catch _ {
+
+  // A ban loses its accents too, or its word could read in the grid without them.
+  banned = options.banned.flat_map(
+    file => read_list(file.path(), text => words.parse_banned_list(text, accents))
+  )
+  message = words.parse_message(options.message, accents) catch _ {
     fail bad_input("the message has to be spelled in letters, with no digits")
   }
 

@@ -306,3 +306,85 @@ test "a word joins the grid that has room for it" with scenarios {
     expect read_file("sheet.svg")?.contains("Puzzle 2 of 2") == true
   })
 }
+
+fn row_printed(row: Str, list: Str) -> Text { "{row}\n\n{list}\n\nWords run right.\n" }
+
+test "accents stay out of the grid if asked, and stay in the word list" with scenarios {
+  with_tool(() => {
+    write_file("list.txt", "leçon\n")
+    expect run_command("list.txt --no-accents -d right -s 5x1 -o sheet.svg -k key.svg")
+      == CommandResult {
+        stdout: row_printed("L E C O N", "LEÇON"),
+        stderr: "1 word with 0 crossings, 5x1\n",
+      }
+
+    for name in ["sheet.svg", "key.svg"] {
+      expect read_file(name) is some(svg)
+        and svg.contains(">C</text>")
+        and not svg.contains(">Ç<")
+        and svg.contains(">LEÇON</text>")
+    }
+
+    expect run_command("-d right -s 5x1", input: "leçon\n").stdout
+      == row_printed("L E Ç O N", "LEÇON")
+    expect run_command("--no-accents -d right -s 4x1", input: "vie\u{323}\u{302}t\n").stdout
+      == row_printed("V I E T", "VIỆT")
+  })
+}
+
+test "without accents, É shares a square with E" with scenarios {
+  with_tool(() => {
+    expect run_command("--no-accents -d right -s 6x1", input: "café, eau\n").stdout
+      == row_printed("C A F E A U", "CAFÉ  EAU")
+  })
+}
+
+test "the message loses its accents in the grid, and keeps them on the key" with scenarios {
+  with_tool(() => {
+    write_file("banned.txt", "os\nsn\n")
+    expect run_command(
+      "--no-accents -d right -s 6x1 -b banned.txt -m ¡Sí! -k key.svg",
+      input: "niño\n",
+    ).stdout == row_printed("S I N I N O", "NIÑO") + "{printout.message_hint}\n¡ _ _ !\n"
+    expect read_file("key.svg")?.count(">Í<") == 1
+  })
+}
+
+test "every grid of a split list loses its accents, but only from A to Z" with scenarios {
+  with_tool(() => {
+    expect run_command("--no-accents --split -d right -s 4x1", input: "łódź, cœur, край\n").stdout
+      == rows_printed([("Ł O D Z", "ŁÓDŹ"), ("C Œ U R", "CŒUR"), ("К Р А Й", "КРАЙ")])
+  })
+}
+
+test "a refusal names its words with their accents" with scenarios {
+  with_tool(() => {
+    expect run_command("--no-accents -s 5", input: "éléphant, âne\n")
+      == refused(1, ["ÉLÉPHANT won't fit: it's too long for the 5x5 grid"])
+    expect run_command("--no-accents", input: "thé, mathématiques, âne, canette")
+      == refused(1, ["THÉ lies inside MATHÉMATIQUES", "ÂNE lies inside CANETTE", split_hint])
+  })
+}
+
+test "words that differ only in their accents can't share a grid without them" with scenarios {
+  with_tool(() => {
+    expect run_command("--no-accents", input: "côte, côté")
+      == refused(1, ["CÔTE lies inside CÔTÉ", "CÔTÉ lies inside CÔTE", split_hint])
+    expect run_command("--no-accents --split -d right -s 4x1", input: "côte, côté").stdout
+      == rows_printed([("C O T E", "CÔTE"), ("C O T E", "CÔTÉ")])
+  })
+}
+
+test "a banned word is kept out of a grid without accents, whichever of them had one"
+    with scenarios {
+  with_tool(() => {
+    write_file("rude", "ano bête")
+    expect run_command("-b rude", input: "año, betel").exit_code == 0
+    expect run_command("--no-accents -b rude", input: "año, betel") == refused(1, [
+      "the banned word ANO lies inside AÑO",
+      "the banned word BÊTE lies inside BETEL",
+    ])
+    expect run_command("--no-accents -b rude -s 11x1 -m 'Bete, bete'", input: "ski")
+      == refused(1, ["the message spells BÊTE in every arrangement that was tried"])
+  })
+}

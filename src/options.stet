@@ -1,6 +1,7 @@
 // The command line. The comments in Options are its --help.
 import cli
 import ./grid { Direction, Shape, Side }
+import ./words { Accents }
 
 // Makes a word search from a spelling list, and prints it.
 pub data Options {
@@ -11,6 +12,7 @@ pub data Options {
   message: Text = "",  // for the leftover letters to spell, from the top left
   size: GridSize?,  // such as 15, or 15x10 for 15 across and 10 down (default: to suit the words)
   split: Bool,  // share the words among several grids if one won't do
+  no_accents: Bool,  // put plain A to Z in the grid, and keep the accents in the word list
   key: cli.File?,  // save the answer key here, as SVG
   sheet: cli.File?,  // save the pupils' sheet here, as SVG
   seed: Int = 1,  // another number gives another puzzle from the same words
@@ -24,6 +26,10 @@ pub Options is cli.Cli {
   size as "-s --size SIZE",
   key as "-k --key FILE",
   sheet as "-o --sheet FILE"
+}
+
+pub fn Options.accents(self) -> Accents {
+  if @no_accents { :dropped } else { :kept }
 }
 
 pub data Directions { allowed: List<Direction> }

@@ -3,34 +3,37 @@ import unicode
 
 pub type Letters = List<Char> where it.size > 0
 
-// The spelling is for people to read, and keeps its spaces and punctuation, as in DON'T.
+// The spelling is for people to read, and keeps its accents, spaces and punctuation, as in DON'T.
 pub data Word { spelling: Text, letters: Letters }
+
+// Whether A to Z keep their accents in the grid. Other letters always do.
+pub type Accents = kept | dropped
 
 // These entries have no letters, or have something that can't go in a square, such as a digit.
 pub data NotWords { entries: List<Text> }
 
 // Reads a spelling list, whose words are separated by line breaks, commas or tabs.
-pub fn parse_spelling_list(text: Str) -> List<Word> {
-  parse_entries(unicode.split_where(text, c => is_line_break(c) or c is ',' | '\t'))
+pub fn parse_spelling_list(text: Str, accents: Accents = :kept) -> List<Word> {
+  parse_entries(unicode.split_where(text, c => is_line_break(c) or c is ',' | '\t'), accents)
 }
 
 // Spaces separate banned words too. If "darn heck" were one entry, neither word would be kept out,
 // and nothing on the page would show it.
-pub fn parse_banned_list(text: Str) -> List<Word> {
-  parse_entries(unicode.split_where(text, c => c == ',' or c.is_space()))
+pub fn parse_banned_list(text: Str, accents: Accents = :kept) -> List<Word> {
+  parse_entries(unicode.split_where(text, c => c == ',' or c.is_space()), accents)
 }
 
 // A message may have any punctuation, which stays out of the grid. A blank message is no message.
-pub fn parse_message(text: Str) -> Word? {
+pub fn parse_message(text: Str, accents: Accents = :kept) -> Word? {
   if tidy(text).is_empty() { return none }
 
   // An underscore becomes a space, since pupils would take it for one of the message's blanks.
   pieces = unicode.split_where(text, c => unicode.category(c) is :connector_punctuation)
-  parse(capitalize(pieces.join(" ")), c => c == ' ' or unicode.is_punctuation_or_symbol(c))
+  parse(capitalize(pieces.join(" ")), accents, c => c == ' ' or unicode.is_punctuation_or_symbol(c))
     else fail NotWords { entries: [text] }
 }
 
-fn parse_entries(entries: [Str]) -> List<Word> {
+fn parse_entries(entries: [Str], accents: Accents) -> List<Word> {
   // No entry is dropped in silence: unless it's blank, it becomes a word or the list is refused.
   claim if succeeds {
     every entry in entries {
@@ -41,7 +44,7 @@ fn parse_entries(entries: [Str]) -> List<Word> {
   // Each word comes from an entry, and has every character of its spelling but the joiners.
   claim if succeeds {
     every word in result {
-      word.letters == word.spelling.char_list().filter(c => not is_joiner(c))
+      word.letters == grid_form(word.spelling, accents).filter(c => not is_joiner(c))
         and any entry in entries { word.spelling == capitalize(entry) }
     }
   }
@@ -64,7 +67,7 @@ fn parse_entries(entries: [Str]) -> List<Word> {
     cases = (spelling, lowercase(entry))
     if spelling.is_empty() or seen.has(cases) { continue }
     seen.add(cases)
-    if parse(spelling, is_joiner) is some(word) {
+    if parse(spelling, accents, is_joiner) is some(word) {
       words.push(word)
     } else {
       rejected.push(unicode.trim(entry))
@@ -76,10 +79,21 @@ fn parse_entries(entries: [Str]) -> List<Word> {
 }
 
 // Returns none if there are no letters, or if something is neither a letter nor to be left out.
-fn parse(spelling: Str, is_left_out: fn(Char) -> Bool) -> Word? {
-  kept = spelling.char_list().filter(c => not is_left_out(c))
+fn parse(spelling: Str, accents: Accents, is_left_out: fn(Char) -> Bool) -> Word? {
+  kept = grid_form(spelling, accents).filter(c => not is_left_out(c))
   if not kept.all(c => unicode.is_letter(c)) { return none }
   Word { spelling, letters: try Letters.of(kept) }
+}
+
+fn grid_form(spelling: Str, accents: Accents) -> List<Char> {
+  if accents is :kept { return spelling.char_list() }
+  spelling.char_list().map(c => unaccented(c))
+}
+
+// É becomes E. Ø doesn't come apart, and Й isn't built on one of A to Z, so they stay as they are.
+fn unaccented(c: Char) -> Char {
+  base = unicode.nfd(Text.from_chars([c])).char_list()[0]
+  if base is 'A'..='Z' { base } else { c }
 }
 
 // An accent may be typed apart from its letter, so this joins them to share a square. It also

@@ -93,3 +93,23 @@ test "no apostrophe or hyphen gets a square, however it was typed" {
   ])
   expect words.map(word => Text.from_chars(word.letters)) == ["TIS"]
 }
+
+fn plain_letters(list: Str) -> List<Text> {
+  parse_spelling_list(list, :dropped).map(word => Text.from_chars(word.letters))
+}
+
+expect plain_letters("é, È, ệ, ç, Ñ, ü, İ, \u{212b}") == ["E", "E", "E", "C", "N", "U", "I", "A"]
+
+// Ǿ and Ǣ come apart, but not into one of A to Z. So does a Korean syllable.
+expect plain_letters("øœłđ, йά, ǿǣ, ǆ, 한") == ["ØŒŁĐ", "ЙΆ", "ǾǢ", "Ǆ", "한"]
+
+test "only the grid loses an accent, however it was typed" {
+  typed = each("l'\u{e9}t\u{e9}", "l'e\u{301}te\u{301}")
+  expected = Word { spelling: "L'ÉTÉ", letters: "LETE".char_list() }
+  expect parse_spelling_list(typed, :dropped) == [expected]
+  expect parse_banned_list(typed, :dropped) == [expected]
+  expect parse_message(typed, :dropped) == expected
+}
+
+expect spellings(parse_spelling_list("côte, côté, cote, Côte", :dropped))
+  == ["CÔTE", "CÔTÉ", "COTE"]
