@@ -5,7 +5,7 @@ import unicode
 import ./grid { Grid, Spot, Square }
 import ./printout
 import ./puzzle { Part, Request }
-import ./words { Word }
+import ./words { Word, glyphs, has_letter }
 
 // Every picture begins with this.
 pub const opening = "<svg "
@@ -111,7 +111,7 @@ fn narrowest_panel(panels: [Panel], request: Request) -> Int {
   for panel in panels { width = max(width, panel.grid.shape.width * square_size) }
   if request.message is some(message) {
     for word in message.spelling.words() {
-      width = max(width, min(word.char_count() * message_letter_width, min_content_width))
+      width = max(width, min(glyphs(word).size * message_letter_width, min_content_width))
     }
   }
 
@@ -248,36 +248,36 @@ fn Page.add_message(edit self, message: Word, is_masked: Bool) {
   for line in wrapped(printout.message_hint, @layout.panel_width / hint_letter_width) {
     @bottom += hint_line_height
     @elements.push("""
-      <text x="{@left}" y="{@bottom}" font-size="15">{Text.from_chars(line)}</text>
+      <text x="{@left}" y="{@bottom}" font-size="15">{line.join("")}</text>
       """)
   }
 
   for line in wrapped(message.spelling, @layout.panel_width / message_letter_width) {
     @bottom += line_height + 8
-    for column, c in line {
+    for column, glyph in line {
       left = @left + column * message_letter_width
-      is_letter = unicode.is_letter(c)
+      is_letter = has_letter(glyph)
       if is_letter {
         @elements.push("""
           <rect x="{left + 2}" y="{@bottom + 4}" width="{message_letter_width - 4}" height="1"/>
           """)
       }
 
-      if c == ' ' or (is_letter and is_masked) { continue }
+      if glyph == " " or (is_letter and is_masked) { continue }
       @elements.push("""
-        <text x="{left + message_letter_width / 2}" y="{@bottom}" font-size="19" text-anchor="middle">{Text.from_chars([c])}</text>
+        <text x="{left + message_letter_width / 2}" y="{@bottom}" font-size="19" text-anchor="middle">{glyph}</text>
         """)
     }
   }
 }
 
 // Breaks lines at spaces, and inside a word only if it's longer than a line.
-fn wrapped(text: Str, columns: Int) -> List<List<Char>> {
-  var lines = List<List<Char>>()
+fn wrapped(text: Str, columns: Int) -> List<List<Text>> {
+  var lines = List<List<Text>>()
   for word in text.words() {
-    for piece in word.char_list().chunks(columns) {
+    for piece in glyphs(word).chunks(columns) {
       if edit lines.last() is some(line) and line.size + 1 + piece.size <= columns {
-        line.push(' ')
+        line.push(" ")
         line.extend(piece)
       } else {
         lines.push(piece)

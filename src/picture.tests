@@ -3,6 +3,7 @@ import ./puzzle { Puzzle }
 import ./sharing
 import ./samples { grid_of, request_for, spot }
 import ./viewer { Mark, View }
+import ./words { parse_message }
 
 const sample_request = request_for("it's, to", message: "<Qq>")
 
@@ -35,7 +36,7 @@ test "the sheet shows neither the answers nor the message" {
   expect svg.contains(">&lt;<")
 }
 
-expect wrapped("A BC DEFGHI J", 4).map(line => Text.from_chars(line)) == ["A BC", "DEFG", "HI J"]
+expect wrapped("A BC DEFGHI J", 4).map(line => line.join("")) == ["A BC", "DEFG", "HI J"]
 
 // The rest of these tests look at what's drawn, for puzzles whose answers are known beforehand.
 data Scene {
@@ -237,6 +238,20 @@ test "a page grows for a word that's wider than its grid" {
   view = View.of(lone_sheet(grid_of("A"), request_for(word, message: word)))
   expect view.marks.any(mark => mark.text == word)
   expect_all_legible(view)
+}
+
+// The message is longer than a line, so it's also broken between letters.
+test "a message is laid out alike whether or not its letters' accents stand apart" {
+  puzzle = Puzzle {
+    grid: grid_of("AGGGGGGGGG" + "/GGGGGGGGGG".repeat(4)),
+    answers: [spot(0, 0, :right)],
+  }
+
+  plain = request_for("a", message: "g".repeat(40))
+  accented = Request { ..plain, message: parse_message("g\u{303}".repeat(40), :dropped) }
+  expect lone_sheet(puzzle.grid, accented) == lone_sheet(puzzle.grid, plain)
+  expect lone_key(puzzle, accented).count(">G\u{303}<") == 40
+  expect lone_key(puzzle, accented).replace("\u{303}", "") == lone_key(puzzle, plain)
 }
 
 // Several grids on a page. They have one message, so that has the first scene's letters.

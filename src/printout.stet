@@ -2,7 +2,7 @@
 import unicode
 import ./grid { Direction }
 import ./puzzle { Part, Puzzle, Request }
-import ./words { Word }
+import ./words { Word, glyphs, has_letter }
 
 pub const message_hint = "From the top left, the first leftover letters spell a message:"
 const min_line_width = 60
@@ -45,7 +45,7 @@ pub fn directions_hint(directions: [Direction]) -> Text {
 
 // The blanks tell a pupil where the message ends and the decoys begin.
 pub fn masked(message: Word) -> Text {
-  message.spelling.char_list().map(c => if unicode.is_letter(c) { "_" } else { "{c}" }).join(" ")
+  glyphs(message.spelling).map(glyph => if has_letter(glyph) { "_" } else { glyph }).join(" ")
 }
 
 // For the teacher, who may want to try other seeds.

@@ -73,3 +73,8 @@ test "whatever else a message holds, pupils see one blank for each of its letter
     expect blanks == message.letters.size
   }
 }
+
+test "a letter whose accent stands apart gets one blank, and its accent isn't given away" {
+  expect parse_message("G\u{303}a, e\u{323}\u{301}!", :dropped).map(message => masked(message))
+    == "_ _ ,   _ !"
+}

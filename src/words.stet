@@ -33,6 +33,22 @@ pub fn parse_message(text: Str, accents: Accents = :kept) -> Word? {
     else fail NotWords { entries: [text] }
 }
 
+// Cuts text into its characters, but keeps each mark with the one before it.
+pub fn glyphs(text: Str) -> List<Text> {
+  var found = List<Text>()
+  for c in text.chars {
+    if is_mark(c) and edit found.last() is some(glyph) {
+      glyph.push_char(c)
+    } else {
+      found.push(Text.from_chars([c]))
+    }
+  }
+
+  found
+}
+
+pub fn has_letter(glyph: Str) -> Bool { glyph.char_list().any(c => unicode.is_letter(c)) }
+
 fn parse_entries(entries: [Str], accents: Accents) -> List<Word> {
   // No entry is dropped in silence: unless it's blank, it becomes a word or the list is refused.
   claim if succeeds {
@@ -87,7 +103,15 @@ fn parse(spelling: Str, accents: Accents, is_left_out: fn(Char) -> Bool) -> Word
 
 fn grid_form(spelling: Str, accents: Accents) -> List<Char> {
   if accents is :kept { return spelling.char_list() }
-  spelling.char_list().map(c => unaccented(c))
+
+  var plain = List<Char>()
+  for c in spelling.char_list() {
+    // Unicode has no single character for some letters, such as Ẹ́, so their marks stand apart.
+    if is_mark(c) and plain.last() is some('A'..='Z') { continue }
+    plain.push(unaccented(c))
+  }
+
+  plain
 }
 
 // É becomes E. Ø doesn't come apart, and Й isn't built on one of A to Z, so they stay as they are.
@@ -108,6 +132,10 @@ fn tidy(text: Str) -> Text { unicode.words(text).join(" ") }
 
 fn is_joiner(c: Char) -> Bool {
   c is ' ' | '.' | '-' | '\u{2010}' | '\u{2011}' | '\'' | '‘' | '’'
+}
+
+fn is_mark(c: Char) -> Bool {
+  unicode.category(c) is :nonspacing_mark | :spacing_mark | :enclosing_mark
 }
 
 fn is_line_break(c: Char) -> Bool { c is '\n'..='\r' | '\u{85}' | '\u{2028}' | '\u{2029}' }

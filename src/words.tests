@@ -111,5 +111,24 @@ test "only the grid loses an accent, however it was typed" {
   expect parse_message(typed, :dropped) == expected
 }
 
+// U+01F0 is one character as a small letter, but its capital is a J and a caron.
+test "a letter with no character of its own can only go in the grid without its accents" {
+  (typed, spelling, letters) = each(
+    ("e\u{323}\u{301}ja", "\u{1eb8}\u{301}JA", "EJA"),
+    ("\u{1f0}a", "J\u{30c}A", "JA"),
+    ("aq\u{303}\u{301}", "AQ\u{303}\u{301}", "AQ"),
+  )
+  expect parse_spelling_list(typed, :dropped) == [Word { spelling, letters: letters.char_list() }]
+  expect parse_spelling_list(typed) fails NotWords { .. }
+}
+
+test "a mark that isn't on one of A to Z is still refused" {
+  typed = each("aø\u{303}", "aж\u{301}", "aΐ", "कि", "\u{301}a", "a-\u{301}b", "a \u{301}b")
+  expect parse_spelling_list(typed, :dropped) fails NotWords { .. }
+  expect parse_message(typed, :dropped) fails NotWords { .. }
+}
+
+expect glyphs("G\u{303}\u{301}É 👍🏽") == ["G\u{303}\u{301}", "É", " ", "👍", "🏽"]
+
 expect spellings(parse_spelling_list("côte, côté, cote, Côte", :dropped))
   == ["CÔTE", "CÔTÉ", "COTE"]
