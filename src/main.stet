@@ -93,6 +93,7 @@ fn read_list(path: Path?, parse: fn(Str) -> List<Word> fails words.NotWords) -> 
 
 fn read_request(options: Options) -> Request {
   claim if succeeds { result.directions == options.directions.allowed }
+  claim if succeeds { (result.accents is :dropped) == options.no_accents }
 
   accents = options.accents()
   listed = read_list(options.words?.path(), text => words.parse_spelling_list(text, accents))
@@ -106,7 +107,7 @@ fn read_request(options: Options) -> Request {
     fail bad_input("the message has to be spelled in letters, with no digits")
   }
 
-  Request { words: listed, directions: options.directions.allowed, banned, message }
+  Request { words: listed, directions: options.directions.allowed, banned, message, accents }
 }
 
 fn save(path: Path, svg: Str) {
@@ -128,10 +129,11 @@ fn run(options: Options) {
   // The puzzles are only made once, so the key is the key to the sheet and to what's printed.
   claim splitter.make.calls.size <= 1
 
-  // The maker is held to the size, the directions and the splitting that the teacher chose.
+  // The maker is held to the size, directions, accents and splitting that the teacher chose.
   claim before splitter.make(asked, shape, _, may_split, _) {
     shape == options.size?.shape
       and asked.directions == options.directions.allowed
+      and (asked.accents is :dropped) == options.no_accents
       and may_split == options.split
   }
 

@@ -1,7 +1,7 @@
 // A finished puzzle, and the check that each one passes before anyone sees it. The check shares
 // nothing with the search but the grid, so the search is free to be clever.
 import ./grid { Direction, Grid, Shape, Spot, Square, reads }
-import ./words { Letters, Word }
+import ./words { Accents, Letters, Word, is_accented }
 
 // What the teacher asked for.
 pub data Request {
@@ -9,6 +9,7 @@ pub data Request {
   directions: List<Direction>,
   banned: List<Word>,
   message: Word? = none,
+  accents: Accents = :kept,
 }
 
 pub fn Request.letter_count(self) -> Int { @words.sum(word => word.letters.size) }
@@ -84,11 +85,12 @@ fn mark(edit is_taken: List<Bool>, shape: Shape, answer: Spot, length: Size) {
   for offset in 0..length { is_taken[shape.index(answer.square(offset))] = true }
 }
 
-// Rules 1, 2 and 4 in NOTES.md.
+// Rules 1, 2, 4 and 9 in NOTES.md.
 pub spec fn keeps_the_rules(puzzle: Puzzle, request: Request) -> Bool {
   has_each_word_once(puzzle, request)
     and has_no_banned_word(puzzle, request)
     and has_whole_message(puzzle, request)
+    and has_no_unwanted_accent(puzzle, request)
 }
 
 spec fn has_each_word_once(puzzle: Puzzle, request: Request) -> Bool {
@@ -107,6 +109,10 @@ spec fn has_whole_message(puzzle: Puzzle, request: Request) -> Bool {
   leftovers = leftover_indexes(puzzle, request)
   message.letters.size <= leftovers.size
     and every i, letter in message.letters { puzzle.grid.letters.get(leftovers[i]) == letter }
+}
+
+spec fn has_no_unwanted_accent(puzzle: Puzzle, request: Request) -> Bool {
+  request.accents is :kept or every letter in puzzle.grid.letters { not is_accented(letter) }
 }
 
 // The squares that no answer covers, by their numbers in reading order.
@@ -155,6 +161,7 @@ spec fn has_same_ends(answer: Spot, length: Int, x: Int, y: Int, direction: Dire
 pub fn Puzzle.is_valid(self, request: Request) -> Bool {
   claim result == keeps_the_rules(self, request)
 
+  if request.accents is :dropped and @grid.letters.any(c => is_accented(c)) { return false }
   if @answers.size != request.words.size { return false }
   for i, word in request.words {
     answer = @answers[i]

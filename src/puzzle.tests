@@ -53,6 +53,14 @@ test "a leftover square that's empty isn't skipped" {
   expect not accepts("CAT/H I", [spot(0, 0, :right)], request_for("cat", message: "hi"))
 }
 
+test "if accents are dropped, no square may have an accented A to Z" {
+  answers = [spot(0, 0, :right)]
+  picture = each("CAT/ÉXX", "CAT/XXÇ", "CAT/XỆX")
+  expect accepts(picture, answers, request_for("cat"))
+  expect not accepts(picture, answers, request_for("cat", accents: :dropped))
+  expect accepts("CAT/ØЙΆ", answers, request_for("cat", accents: :dropped))
+}
+
 test "a square where three words meet is one crossing" {
   answers = [spot(0, 0, :right), spot(0, 0, :down), spot(0, 0, :down_right)]
   expect Puzzle { grid: grid_of("AT/NS"), answers }.crossings(request_for("at, an, as")) == 1

@@ -1,7 +1,7 @@
 // Short ways to write the values that several modules' tests need.
 import ./grid { Direction, Grid, Shape, Spot, Square }
 import ./puzzle { Puzzle, Request }
-import ./words { Word, parse_banned_list, parse_message, parse_spelling_list }
+import ./words { Accents, Word, parse_banned_list, parse_message, parse_spelling_list }
 
 // Rows are separated by slashes, as in "CAT/DOG".
 pub fn grid_of(picture: Str) -> Grid {
@@ -21,12 +21,14 @@ pub fn request_for(
   banned: Str = "",
   directions: [Direction] = Direction.all,
   message: Str = "",
+  accents: Accents = :kept,
 ) -> Request {
   Request {
-    words: parse_spelling_list(list),
+    words: parse_spelling_list(list, accents),
     directions,
-    banned: parse_banned_list(banned),
-    message: parse_message(message),
+    banned: parse_banned_list(banned, accents),
+    message: parse_message(message, accents),
+    accents,
   }
 }
 

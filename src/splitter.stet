@@ -137,7 +137,7 @@ proof fn chain_fits(chain: [Size], words: [Word], homes: [Int], count: Int) {
   }
 }
 
-// Rules 1, 2, 4 and 7 in NOTES.md.
+// Rules 1, 2, 4, 7 and 9 in NOTES.md.
 pub spec fn all_keep_the_rules(parts: [Part], request: Request) -> Bool {
   lists_each_word_once(parts, request.words.size)
     and every part in parts { is_whole_puzzle(part, request) }

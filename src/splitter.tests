@@ -165,3 +165,37 @@ test "tight grids give puzzles that keep the rules, unless a word alone gets non
   expect parts[0].puzzle.grid.shape == shape
   expect_whole_puzzles(parts, request, spelled)
 }
+
+// Gives every other letter an accent, so that some words differ in nothing else.
+fn with_accents(list: Str) -> Text {
+  var text = ""
+  for i, c in list.char_list() {
+    text.push_char(c)
+    if c != ',' and i % 2 == 0 {
+      text.add(if c == 'c' { "\u{327}" } else { "\u{301}" })
+    }
+  }
+
+  text
+}
+
+test "without accents, every grid is plain and keeps the rules for its plain words" (
+  listed: [Spelling; 6],
+  banned: List<Spelling>,
+  direction: Direction,
+  seed: Int,
+) {
+  request = without_nested_bans(
+    request_for(
+      with_accents(list_of(listed)),
+      with_accents(list_of(banned)),
+      [direction],
+      "ñÿž",
+      :dropped,
+    )
+  )
+  parts = make(request, none, seed, may_split: true, effort: slight_effort)
+  expect_whole_puzzles(parts, request, "NYZ")
+  expect parts.all(part => part.puzzle.grid.letters.all(letter => letter is 'A'..='Z'))
+  expect parts.size == fewest_grids(request.words)
+}

@@ -114,6 +114,8 @@ fn grid_form(spelling: Str, accents: Accents) -> List<Char> {
   plain
 }
 
+pub fn is_accented(c: Char) -> Bool { c is not 'A'..='Z' and unaccented(c) != c }
+
 // É becomes E. Ø doesn't come apart, and Й isn't built on one of A to Z, so they stay as they are.
 fn unaccented(c: Char) -> Char {
   base = unicode.nfd(Text.from_chars([c])).char_list()[0]
