@@ -7,7 +7,7 @@ import ./picture { Panel }
 import ./printout
 import ./puzzle { Request }
 import ./splitter { all_keep_the_rules }
-import ./words { Word }
+import ./words { Word, is_plain }
 
 const byte_order_mark = "\u{feff}"
 const split_hint = "try --split, which shares the words among several grids"
@@ -95,11 +95,14 @@ fn read_request(options: Options) -> Request {
   claim if succeeds { result.directions == options.directions.allowed }
   claim if succeeds { (result.accents is :dropped) == options.no_accents }
 
+  // A ban that kept an accent would match nothing, and its word could read in the grid without it.
+  claim if succeeds and options.no_accents {
+    every word in result.banned { is_plain(word.letters) }
+  }
+
   accents = options.accents()
   listed = read_list(options.words?.path(), text => words.parse_spelling_list(text, accents))
   if listed.is_empty() { fail bad_input("the spelling list has no words") }
-
-  // A ban loses its accents too, or its word could read in the grid without them.
   banned = options.banned.flat_map(
     file => read_list(file.path(), text => words.parse_banned_list(text, accents))
   )

@@ -1,7 +1,7 @@
 // A finished puzzle, and the check that each one passes before anyone sees it. The check shares
 // nothing with the search but the grid, so the search is free to be clever.
 import ./grid { Direction, Grid, Shape, Spot, Square, reads }
-import ./words { Accents, Letters, Word, is_accented }
+import ./words { Accents, Letters, Word, is_accented, is_plain }
 
 // What the teacher asked for.
 pub data Request {
@@ -112,7 +112,7 @@ spec fn has_whole_message(puzzle: Puzzle, request: Request) -> Bool {
 }
 
 spec fn has_no_unwanted_accent(puzzle: Puzzle, request: Request) -> Bool {
-  request.accents is :kept or every letter in puzzle.grid.letters { not is_accented(letter) }
+  request.accents is :kept or is_plain(puzzle.grid.letters)
 }
 
 // The squares that no answer covers, by their numbers in reading order.

@@ -20,6 +20,10 @@ pub fn parse_spelling_list(text: Str, accents: Accents = :kept) -> List<Word> {
 // Spaces separate banned words too. If "darn heck" were one entry, neither word would be kept out,
 // and nothing on the page would show it.
 pub fn parse_banned_list(text: Str, accents: Accents = :kept) -> List<Word> {
+  claim if succeeds and accents is :dropped {
+    every word in result { is_plain(word.letters) }
+  }
+
   parse_entries(unicode.split_where(text, c => c == ',' or c.is_space()), accents)
 }
 
@@ -57,12 +61,16 @@ fn parse_entries(entries: [Str], accents: Accents) -> List<Word> {
     }
   }
 
-  // Each word comes from an entry, and has every character of its spelling but the joiners.
+  // Each word comes from an entry, and has all of its spelling's grid form but the joiners.
   claim if succeeds {
     every word in result {
       word.letters == grid_form(word.spelling, accents).filter(c => not is_joiner(c))
         and any entry in entries { word.spelling == capitalize(entry) }
     }
+  }
+
+  claim if succeeds and accents is :dropped {
+    every word in result { is_plain(word.letters) }
   }
 
   claim if fails NotWords(e) { e.entries.size > 0 }
@@ -102,16 +110,30 @@ fn parse(spelling: Str, accents: Accents, is_left_out: fn(Char) -> Bool) -> Word
 }
 
 fn grid_form(spelling: Str, accents: Accents) -> List<Char> {
+  claim if accents is :kept { result == spelling.char_list() }
+
+  // Only marks are left out, and only accents are taken off.
+  claim if accents is :dropped {
+    result.filter(c => not is_mark(c))
+      == spelling.char_list().map(c => unaccented(c)).filter(c => not is_mark(c))
+  }
+
+  claim if accents is :dropped { is_plain(result) }
+
   if accents is :kept { return spelling.char_list() }
 
   var plain = List<Char>()
-  for c in spelling.char_list() {
+  for c in spelling.char_list().map(c => unaccented(c)) {
     // Unicode has no single character for some letters, such as Ẹ́, so their marks stand apart.
     if is_mark(c) and plain.last() is some('A'..='Z') { continue }
-    plain.push(unaccented(c))
+    plain.push(c)
   }
 
   plain
+}
+
+pub spec fn is_plain(letters: [Char]) -> Bool {
+  every c in letters { not is_accented(c) }
 }
 
 pub fn is_accented(c: Char) -> Bool { c is not 'A'..='Z' and unaccented(c) != c }
