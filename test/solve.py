@@ -5,6 +5,7 @@ import os
 import random
 import re
 import subprocess
+import unicodedata
 import xml.etree.ElementTree as xml
 from collections import defaultdict
 
@@ -20,6 +21,14 @@ MORE_WORDS = """apple garden window pencil school teacher yellow orange purple m
     winter summer spring autumn forest river mountain ocean planet rocket castle dragon basket
     button candle dinner engine family guitar hammer jacket kitten ladder market number pocket
     queen shadow""".upper().split()
+FRENCH_LIST = """leçon élève fenêtre garçon forêt hôpital noël maïs château goût
+    cœur bientôt déjà île théâtre flûte""".upper().split()
+
+
+def unaccented(text):
+    """The ticket's rule, by Python's own Unicode tables."""
+    pieces = [(c, unicodedata.normalize("NFD", c)[0]) for c in text]
+    return "".join(base if "A" <= base <= "Z" else c for c, base in pieces)
 
 
 def find_all(grid, words):
@@ -91,19 +100,24 @@ def read_picture(root, grid, words):
     return loops, highlights
 
 
-def check(words, banned, directions, message="", size=None, split=False):
+def check(words, banned, directions, message="", size=None, split=False, no_accents=False):
     """Returns the words and the crossings of each puzzle."""
     with open("banned.txt", "w", encoding="utf-8") as file:
         file.write("\n".join(banned))
     command = [os.environ["PROGRAM"], "-b", "banned.txt", "-d", ",".join(directions), "-m", message]
     command += ["-k", "key.svg", "-o", "sheet.svg"] + (["-s", size] if size else [])
     command += ["--split"] if split else []
+    command += ["--no-accents"] if no_accents else []
     run = subprocess.run(command, input="\n".join(words), capture_output=True, encoding="utf-8")
     assert run.returncode == 0, run.stderr
 
     printouts = re.split(r"\n?Puzzle \d+ of \d+\n\n", run.stdout)[1:] if split else [run.stdout]
     keys, sheets = panels_of("key.svg", len(printouts)), panels_of("sheet.svg", len(printouts))
-    groups = [solve(*shown, banned, directions, message) for shown in zip(printouts, keys, sheets)]
+    in_grid = unaccented if no_accents else str
+    groups = [
+        solve(*shown, banned, directions, message, in_grid)
+        for shown in zip(printouts, keys, sheets)
+    ]
     assert sorted(sum(groups, [])) == sorted(words)
     assert all(group == sorted(group, key=words.index) for group in groups)
     crossings = [int(n.replace(",", "")) for n in re.findall(r"([\d,]+) crossing", run.stderr)]
@@ -111,22 +125,23 @@ def check(words, banned, directions, message="", size=None, split=False):
     return groups, crossings
 
 
-def solve(printout, key, sheet, banned, directions, message):
-    """Checks one puzzle and its pictures, and returns its words."""
+def solve(printout, key, sheet, banned, directions, message, in_grid):
+    """Checks one puzzle and its pictures, and returns its words. `in_grid` gives a word's letters."""
     printed_grid, printed_list, _ = printout.split("\n\n")
     words = printed_list.split()
     rows = printed_grid.split("\n")
     grid = {(x, y): letter for y, row in enumerate(rows) for x, letter in enumerate(row.split())}
-    found = find_all(grid, words + banned)
-    assert not any(found[word] for word in banned)
+    assert in_grid(printed_grid) == printed_grid
+    found = find_all(grid, [in_grid(word) for word in words + banned])
+    assert not any(found[in_grid(word)] for word in banned)
 
     answers = {}
     for word in words:
-        [(answers[word], steps)] = found[word].items()
+        [(answers[word], steps)] = found[in_grid(word)].items()
         assert any(STEPS[direction] in steps for direction in directions), word
 
     covered = set().union(*answers.values())
-    hidden = list(filter(str.isalpha, message.upper()))
+    hidden = list(filter(str.isalpha, in_grid(message.upper())))
     message_squares = [square for square in grid if square not in covered][: len(hidden)]
     assert [grid[square] for square in message_squares] == hidden
     assert read_picture(key, grid, words) == (answers, message_squares)
@@ -163,3 +178,20 @@ assert [len(group) for group in groups] == [15] * 4 and min(crossings) >= 10
 
 beginnings = sorted({word[:length] for word in many[:200] for length in (3, 6)})
 check(many + beginnings, [], usual, split=True)
+
+check(FRENCH_LIST, ["ÉÉ", "TÔN"], list(STEPS), "Très bien, ça y est !", no_accents=True)
+family = FRENCH_LIST + ["CÔTE", "CÔTÉ", "COTE"]
+groups, _ = check(family, ["ÉÉ"], usual, "Voilà", "10", split=True, no_accents=True)
+assert len(groups) == 3
+
+accented = [word.translate(str.maketrans("EAOUCN", "ÉÀÔÜÇÑ")) for word in many]
+check(accented, [word.replace("E", "È") for word in rude], usual, "Énorme", no_accents=True)
+
+# Every capital that Unicode can take apart, in any alphabet, is in one of these words.
+capitals = [
+    c for c in map(chr, range(0x110000))
+    if unicodedata.category(c) == "Lu" and c == unicodedata.normalize("NFC", c)
+    and c != unicodedata.normalize("NFKD", c)
+]
+runs = ["".join(capitals[at : at + 20]) + "ØŒŁ" for at in range(0, len(capitals), 20)]
+check(runs, [], usual, no_accents=True)
