@@ -18,6 +18,7 @@ Open the pictures in a browser to print them. They replace older pictures of the
 | `-m`, `--message` | What the first leftover letters spell, from the top left. |
 | `-s`, `--size` | `15`, or `15x10` for 15 across and 10 down. The default is a square that suits the words. |
 | `--split` | Shares the words among several grids if one won't do. |
+| `--no-accents` | Puts plain A to Z in the grid, and keeps the accents in the word list. |
 | `-o`, `--sheet` | Where to save the pupils' sheet. |
 | `-k`, `--key` | Where to save the key, which circles every answer and highlights the message. |
 | `--seed` | The same command always makes the same puzzle. Give another number for a new one. |
@@ -43,8 +44,17 @@ Each word goes to one grid, and each grid is a whole puzzle, with all the bans a
 
 A banned word inside a listed one, a word that's too long, or a message that can't be placed still stops the command. Without `--size`, no grid is added for the message's sake, so if it's refused, try giving a size.
 
+## Accents
+With `--no-accents`, É, È and Ệ go in the grid as E, Ç as C and Ñ as N, so CAFÉ and EAU can share an E:
+
+    echo "leçon, café, eau" | out/wordsearch --no-accents
+
+The word list, the message on the key and any refusal keep their accents. Words are compared as they stand in the grid, so CÔTE and CÔTÉ need `--split`. Banned words lose their accents too, so a ban on ANO refuses AÑO, and a ban on PÉDÉ keeps out PEDE.
+
+Only a letter that Unicode takes apart into one of A to Z and one or more marks is changed. Every other letter stays as it is, such as Ø, Œ and Ł, and those of other alphabets, such as Й and Ά.
+
 ## Limits
-**Languages** have to run left to right, with one character to a letter and the usual capitals. So ß becomes SS, and a Turkish i becomes I. A word that needs a combining mark, as in Hindi or the Greek ΐ, is refused by name. Hebrew and Arabic are accepted, but laid out from the left.
+**Languages** have to run left to right, with one character to a letter and the usual capitals. So ß becomes SS, and a Turkish i becomes I. A word that needs a combining mark, as in Hindi or the Greek ΐ, is refused by name, unless the mark is on one of A to Z and you give `--no-accents`. Hebrew and Arabic are accepted, but laid out from the left.
 
 **Size** has no set limit. A square takes about 80 bytes, and a huge `--size` runs out of memory instead of being refused.
 
@@ -55,6 +65,7 @@ Twenty words take about two seconds, and so do a thousand. Ten thousand take two
 - Each of its words reads in exactly one place, counting all eight directions, and runs in an allowed one. A palindrome counts once.
 - No banned word reads in any of the eight directions.
 - The leftover letters begin with the whole message.
+- With `--no-accents`, no square has an accented A to Z.
 
 When there are several grids, these are checked too:
 - Every listed word belongs to exactly one grid, and not with a word that it lies inside.
@@ -66,17 +77,18 @@ If a check ever failed, the command would stop with a panic. That the search pas
 
 | What's proved | Where the proof stops |
 |-|-|
-| The check accepts a puzzle exactly when it keeps the first three rules. Only such puzzles, for the lists as they were read and with each word in exactly one of them, are given to the code that prints and draws. The printout, the sheet and the key all get the same ones, in the same order. | What that code writes is only tested. So are that every list and the message reach the check, that each grid is full and of the size that you chose, and which way each direction's name points. Letters that only look alike count as different. |
+| The check accepts a puzzle exactly when it keeps the first four rules. Only such puzzles, for the lists as they were read and with each word in exactly one of them, are given to the code that prints and draws. The printout, the sheet and the key all get the same ones, in the same order. | What that code writes is only tested. So are that every list and the message reach the check, that each grid is full and of the size that you chose, and which way each direction's name points. Letters that only look alike count as different. |
 | Two words never share a grid if one lies inside the other. Without `--size`, they couldn't be kept apart in fewer grids, and without `--split` there's one grid. | With `--split`, this rests on the checks above. How even the grids are, their order, and how few there are with `--size` are only tested. |
 | If a banned word lies inside a listed word, forwards or backwards, no puzzle is made, and every such word is reported. So is every word that's too long for `--size` in all the allowed directions. So is a listed word that lies inside another, but never with `--split`. No word is reported in these ways unless it's true, and a refusal always has a reason. | Printing the names is only tested. |
 | When the search for one grid ends with words left out, its list of crowded-out words has just those. | That the list reaches you is only tested. Such a word may still fit in some arrangement that wasn't tried. |
 | For each entry of a list there's a word with its capitals, unless it's blank or the list is refused. | Splitting a file into entries, capitalizing them, telling a repeat from another word with the same capitals and choosing which characters stay out of the grid are only tested. So is reading the message. |
+| With `--no-accents`, the check for accents is made, and no banned word keeps an accent that would stop it from matching. A listed word's spelling is still its entry's capitals, and only its letters for the grid lose their accents. | Which letters count as an accented A to Z, and what each becomes, are only tested. So is showing the spellings. |
 | The squares that the key is given to highlight are the first leftover ones, one for each letter of the message. | Drawing the highlights is only tested. |
 | No file changes until the lists have been read and the puzzles have been made. Then only the sheet is saved to `--sheet`, and only the key to `--key`, each just after a check of what it would replace. | That check, which lets through only an older picture or an empty file, is only tested. So are the check that the two aren't one file, and writing the bytes. |
 
 **Only tested:** finding a puzzle at all, the number of crossings, the decoys, the filler, the options, the printed text and the pictures.
 - The picture tests read each SVG back. They check that every loop and highlight surrounds the right letters, that the sheet marks none, that both have the word list, and that no text is cut off or covered. With several grids, they check each one, and that they stand apart. Text widths there are estimates, and no test uses a browser.
 - On short lists, the number of grids is compared with trying every way to share the words. With `--size`, that's done for grids of one row, and for how even they are too.
-- test/solve.py solves the built program's puzzles by itself, and compares its answers with the key.
+- test/solve.py solves the built program's puzzles by itself, and compares its answers with the key. It takes accents off by Python's Unicode tables, and tries every capital that they can take apart.
 
 The search isn't exhaustive. In a very tight grid, another `--seed` may fit a word that this one didn't, or need a grid fewer. If a message is refused for spelling one of your words, a narrower `--size` or more directions may break it up.
