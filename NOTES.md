@@ -1,7 +1,7 @@
 # Notes
 
 ## Open questions about the spec
-- **With `--no-accents`, do banned words lose their accents too?** We assume so, since a pupil would read a banned PÉDÉ in the squares P E D E. The price is that a ban on COÑO then refuses CONOCER, just as a ban on ANO refuses AÑO.
+- **With `--no-accents`, do banned words lose their accents too?** We assume so, since a pupil would read a banned BÊTE in the squares B E T E. The price is that a ban on COÑO then refuses CONOCER, just as a ban on ANO refuses AÑO.
 
 ## Rules that must always hold
 1. Each of my words is shown under exactly one grid, is in that grid exactly once, and runs in a direction that I allowed. A palindrome counts once.

@@ -49,7 +49,7 @@ With `--no-accents`, É, È and Ệ go in the grid as E, Ç as C and Ñ as N, so
 
     echo "leçon, café, eau" | out/wordsearch --no-accents
 
-The word list, the message on the key and any refusal keep their accents. Words are compared as they stand in the grid, so CÔTE and CÔTÉ need `--split`. Banned words lose their accents too, so a ban on ANO refuses AÑO, and a ban on PÉDÉ keeps out PEDE.
+The word list, the message on the key and any refusal keep their accents. Words are compared as they stand in the grid, so CÔTE and CÔTÉ need `--split`. Banned words lose their accents too, so a ban on ANO refuses AÑO, and a ban on BÊTE keeps out BETE.
 
 Only a letter that Unicode takes apart into one of A to Z and one or more marks is changed. Every other letter stays as it is, such as Ø, Œ and Ł, and those of other alphabets, such as Й and Ά.
 
