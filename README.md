@@ -61,32 +61,35 @@ Only a letter that Unicode takes apart into one of A to Z and one or more marks 
 Twenty words take about two seconds, and so do a thousand. Ten thousand take two minutes. With `--split`, each grid takes as long as its own words would, and `--size` adds the search for room. Sixty words at `--size 10` take 10 to 20 seconds, or 50 with 20,000 banned words.
 
 ## How sure it is
-**Checked on every run,** for every grid, before anything is printed or saved:
-- Each of its words reads in exactly one place, counting all eight directions, and runs in an allowed one. A palindrome counts once.
-- No banned word reads in any of the eight directions.
-- The leftover letters begin with the whole message.
+**Checked on every run,** before anything is printed or saved:
+- Each word reads in exactly one place in its grid, counting all eight directions, and runs in an allowed one. A palindrome counts once.
+- No banned word reads in any grid, in any of the eight directions.
+- Each grid's leftover letters begin with the whole message.
 - With `--no-accents`, no square has an accented A to Z.
 
 When there are several grids, these are checked too:
 - Every listed word belongs to exactly one grid, and not with a word that it lies inside.
-- Without `--size`, the list has as many words that all lie inside one another as there are grids.
+- Without `--size`, such words couldn't be kept apart in fewer grids.
 
-If a check ever failed, the command would stop with a panic. That the search passes them is only tested.
+The checks are proved to catch any puzzle that breaks these rules. If a check ever failed, the command would stop with a panic. That the search passes them is only tested.
 
-**Proved,** for runs that end without a panic:
+**Proved,** for runs that end without a panic. Three limits apply to all of the checks and proofs:
+- Most steps in reading your input are only tested: splitting a file into entries, making capitals, leaving out punctuation, and passing on every list and the message.
+- Printing, drawing and writing the files are only tested. That includes the word list, the key's marks and the names in a refusal.
+- Letters that only look alike, such as a Latin and a Cyrillic A, count as different.
 
-| What's proved | Where the proof stops |
+| What's proved | What's only tested |
 |-|-|
-| The check accepts a puzzle exactly when it keeps the first four rules. Only such puzzles, for the lists as they were read and with each word in exactly one of them, are given to the code that prints and draws. The printout, the sheet and the key all get the same ones, in the same order. | What that code writes is only tested. So are that every list and the message reach the check, that each grid is full and of the size that you chose, and which way each direction's name points. Letters that only look alike count as different. |
-| Two words never share a grid if one lies inside the other. Without `--size`, they couldn't be kept apart in fewer grids, and without `--split` there's one grid. | With `--split`, this rests on the checks above. How even the grids are, their order, and how few there are with `--size` are only tested. |
-| If a banned word lies inside a listed word, forwards or backwards, no puzzle is made, and every such word is reported. So is every word that's too long for `--size` in all the allowed directions. So is a listed word that lies inside another, but never with `--split`. No word is reported in these ways unless it's true, and a refusal always has a reason. | Printing the names is only tested. |
-| When the search for one grid ends with words left out, its list of crowded-out words has just those. | That the list reaches you is only tested. Such a word may still fit in some arrangement that wasn't tried. |
-| For each entry of a list there's a word with its capitals, unless it's blank or the list is refused. | Splitting a file into entries, capitalizing them, telling a repeat from another word with the same capitals and choosing which characters stay out of the grid are only tested. So is reading the message. |
-| With `--no-accents`, the check for accents is made, and no banned word keeps an accent that would stop it from matching. A listed word's spelling is still its entry's capitals, and only its letters for the grid lose their accents. | Which letters count as an accented A to Z, and what each becomes, are only tested. So is showing the spellings. |
-| The squares that the key is given to highlight are the first leftover ones, one for each letter of the message. | Drawing the highlights is only tested. |
-| No file changes until the lists have been read and the puzzles have been made. Then only the sheet is saved to `--sheet`, and only the key to `--key`, each just after a check of what it would replace. | That check, which lets through only an older picture or an empty file, is only tested. So are the check that the two aren't one file, and writing the bytes. |
+| The printout, the sheet and the key are made from the same checked puzzles, in the same order. Without `--split` there's one grid, which has every word. | That each grid is full and of the size that you chose, and which way each direction's name points. With `--split`, how even the grids are, their order, and how few there are with `--size`. |
+| No puzzle is made if a banned word lies inside a listed one, forwards or backwards, or a word is too long for `--size`. Without `--split`, the same goes for a listed word inside another. Every such word is reported, though a word that lies inside several others is shown with just one of them. | |
+| A refusal to make a puzzle always has a reason, and never wrongly says that a word is too long or lies inside another. With `--split`, one listed word inside another is never the reason. | That the other reasons are right, such as a message that won't fit. |
+| When the search for one grid finds no room for some words, it lists just those. They may still fit in an arrangement that wasn't tried. | That this list reaches the refusal. |
+| Every entry of a list becomes a word, unless it's blank, another word has the same capitals, or the list is refused. | Telling a repeat from a different word with the same capitals, such as Maße and Masse. |
+| With `--no-accents`, listed and banned words lose their accents for the grid. The spelling that's kept for the word list is still your entry in capitals. | That those capitals keep their accents. Which letters count as an accented A to Z, and what each becomes. Dropping an accent that Unicode can't join to its letter, as in Ẹ́. |
+| The squares that the key is given to highlight are the first leftover ones, one for each letter of the message. | |
+| No file changes until the lists have been read and the puzzles have been made. Then only the sheet is saved to `--sheet`, and only the key to `--key`, each just after a check of what it would replace. | That this check lets through only an older picture or an empty file, and that the key never replaces the sheet. |
 
-**Only tested:** finding a puzzle at all, the number of crossings, the decoys, the filler, the options, the printed text and the pictures.
+**Also only tested:** finding a puzzle at all, the number of crossings, the decoys, the filler and the options.
 - The picture tests read each SVG back. They check that every loop and highlight surrounds the right letters, that the sheet marks none, that both have the word list, and that no text is cut off or covered. With several grids, they check each one, and that they stand apart. Text widths there are estimates, and no test uses a browser.
 - On short lists, the number of grids is compared with trying every way to share the words. With `--size`, that's done for grids of one row, and for how even they are too.
 - test/solve.py solves the built program's puzzles by itself, and compares its answers with the key. It takes accents off by Python's Unicode tables, and tries every capital that they can take apart.
