@@ -20,3 +20,35 @@ Each of these was seen and could hurt a user, but none breaks a rule as it's wri
 5. **A word family with an everyday message can be refused.** `at, cat, hat, mat, sat, bat` with `--split -m "Have a great weekend"` gets "the message spells AT in every arrangement that was tried". It works with `--size 5` or `12`, but not 6 to 10, and the refusal doesn't suggest a size.
 6. **Only the first word that holds a ban is named.** `shell, hello, cat` with HELL banned names SHELL and not HELLO, so the teacher finds them one run at a time.
 7. **Some emoji get a confusing refusal.** `-m "Well done 😀"` works, but `-m "Well done ❤️"` gets "the message has to be spelled in letters, with no digits".
+
+## 2027-01-06, a second review, at a9510f6
+**One bug was found.**
+
+### Bug: with `--split --size`, word families are shared unevenly though there's plenty of room
+**Input:**
+
+    echo "jump, jumps, jumped, jumping, walk, walks, walked, walking" | tmp/main --split --size 15
+
+**The right answer** is two grids of four words: JUMP with WALKS, WALKED and WALKING, and WALK with JUMPS, JUMPED and JUMPING. The program makes each of those at that size when it's given them alone. The ticket for `--split` (TICKET.md at 09aa6ef) says that with `--size` the grids are kept "as even as room allows", and README.md and NOTES.md give room as the only limit. The weaker rule, that no single word could move, is only for runs without `--size`.
+
+**The program** exits with 0, and puts JUMP and WALK in one grid and the other six in the second. Seeds 1 to 5 all do so.
+
+A longer list is worse, and more room can make it less even. Take JUMP, WALK, PLAY and LOOK, each followed by its forms in -S, -ED, -ING and -ER. Those twenty words go 10 and 10 at `--size 8` or `9`, but 4 and 16 at `10`, `15` or `50`. Ten such families go 25 and 25 at `--size 12`, but 10 and 40 at `15`. Of 79 such lists and sizes where two equal halves were each seen to fit, 67 came out at least two words apart.
+
+### What was tried
+- Lists with a known answer: the 79 above, none of which got a grid too many, and 200 runs of lists that fill or nearly fill their grid, none of which was refused.
+- Changing only the size or the directions, to compare crossings and times. Twenty words took 5 s at most.
+- Sight words and word families with everyday messages, messages that hold listed or banned words, and one of 3,000 letters. None panicked, and the slowest took 30 s.
+- The real widths of the text in 52 pictures, measured in Chromium, with wide letters and several scripts. No text was cut off or overlapped other text.
+- Devices, pipes, folders and roundabout paths as lists and pictures, a full disk for the printout, and mistyped options.
+- Two runs at once, signals during a save, and a list put at the key's path during a run. No list was changed, and no picture was left half written.
+
+### For the owner to decide
+Each of these was seen and could hurt a user, but isn't counted as a bug.
+1. **Without `--size`, families are just as uneven.** The twenty words above go 4 and 16. That keeps the ticket's rule, but README.md says only that the words are "shared evenly".
+2. **There are two more ways to get a key that doesn't match its sheet.** Two runs at once with different seeds and the same `-o` and `-k` left one's sheet beside the other's key in 15 of 200 tries, and both exited with 0. A run that's stopped between its two saves leaves the old key.
+3. **Some ordinary lists are misread without a warning.** The lines `a. cat` and `b. dog` hide ACAT and BDOG, though `1. cat` is refused. `cat dog pig hen` is one long word, though spaces do separate banned words.
+4. **A pattern after `-b` can make a puzzle of banned words.** `-b bans*.txt < list.txt`, with two files that match, takes the second as the spelling list and ignores standard input. It printed a puzzle of DAMN and STUPID.
+5. **A repeated `-d` keeps only the last,** though a repeated `-b` adds up. `-d right -d down` runs only down.
+6. **A list with the word A can't have a message with that letter.** `cat, dog, a` with `--split -m "Great job"` gets "the message spells A in every arrangement that was tried". Rule 1 requires that, but the wording invites another seed or size, and none can help. Sight-word lists often have both A and I.
+7. **Any drawing that begins with `<svg ` is taken for an older picture.** `-o logo.svg` replaced one that the program hadn't made.
