@@ -388,3 +388,33 @@ test "a banned word is kept out of a grid without accents, whichever of them had
       == refused(1, ["the message spells BÊTE in every arrangement that was tried"])
   })
 }
+
+// Returns how many words each grid has, by the summaries on standard error.
+fn word_counts(result: CommandResult) -> List<Int> {
+  expect result.exit_code == 0
+  result.stderr.lines().filter_map(line => line.cut(' ').0.to_int())
+}
+
+test "word families are shared evenly, with or without a size" with scenarios {
+  with_tool(() => {
+    result = run_command(
+      "--split {each("", "--size 15")}",
+      input: "jump, jumps, jumped, jumping, walk, walks, walked, walking",
+    )
+    expect word_counts(result) == [4, 4]
+    printed = result.stdout.words().list().join(" ")
+    expect printed.contains("JUMP WALKS WALKED WALKING")
+    expect printed.contains("JUMPS JUMPED JUMPING WALK")
+  })
+}
+
+test "whole families change places, in grids with no square to spare" with scenarios {
+  with_tool(() => {
+    write_file("banned.txt", "gc\ntc\ngh\ngp\n")
+    row = "C A R P E T H O T D O G"
+    expect run_command(
+      "--split -d right -s 12x1 -b banned.txt",
+      input: "carpet, car, pet, hotdog, hot, dog\n",
+    ).stdout == rows_printed([(row, "CARPET  HOT     DOG"), (row, "CAR     PET     HOTDOG")])
+  })
+}

@@ -199,3 +199,12 @@ test "without accents, every grid is plain and keeps the rules for its plain wor
   expect parts.all(part => part.puzzle.grid.letters.all(letter => letter is 'A'..='Z'))
   expect parts.size == fewest_grids(request.words)
 }
+
+test "four families of five go ten and ten" {
+  list = ["jump", "walk", "play", "look"]
+    .flat_map(stem => ["", "s", "ed", "ing", "er"].map(ending => "{stem}{ending}"))
+    .join(",")
+  shape = each(none, Shape { width: 10, height: 10 }, Shape { width: 50, height: 50 })
+  parts = make(request_for(list), shape, 1, may_split: true, effort: 20_000)
+  expect parts.map(part => part.positions.size) == [10, 10]
+}
