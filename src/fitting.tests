@@ -1,4 +1,4 @@
-import ./samples { expect_shared, request_for }
+import ./samples { Compound, evener_pairs, expect_shared, list_of_compounds, request_for }
 
 // No two of these words share a letter, so a row takes just those whose lengths add up to fit.
 fn list_with(lengths: [Int]) -> Text {
@@ -88,4 +88,22 @@ test "short words are parted to fill the room beside long ones" {
 test "a sharing that leaves no square over is found" {
   list = list_with([2, 4, 5, 2, 3, 3, 5, 3, 9])
   expect row_sizes(list, 9, seed: each(1..4), effort: packing.usual_effort) == [1, 2, 3, 3]
+}
+
+// The rows go from just long enough for the longest word to long enough for any sharing.
+test "no two rows have room to share their families more evenly" (
+  compounds: [Compound; 4],
+  slack: u8,
+  seed: Int,
+) {
+  request = request_for(list_of_compounds(compounds), directions: [:right])
+  longest = request.words.map(word => word.letters.size).max() else panic("there's a word")
+  shape = Shape { width: longest + each(Int(slack) % 12, 50), height: 1 }
+  var rng = random.new(seed)
+  groups =
+    fit(request, Families(request.words), 2, shape, 20_000, edit rng).map(part => part.positions)
+  expect_shared(groups, request.words)
+  for pair in evener_pairs(groups, request.words) {
+    expect pair.any(group => request.only(group).letter_count() > shape.width)
+  }
 }

@@ -72,12 +72,56 @@ pub fn expect_shared(groups: [List<Size>], words: [Word]) {
   }
 }
 
-pub fn expect_even(groups: [List<Size>], words: [Word]) {
+// Tries every way that two of the groups could share their words and keep nested ones apart, and
+// returns those that are more even than the way they have.
+pub fn evener_pairs(groups: [List<Size>], words: [Word]) -> List<[List<Size>; 2]> {
+  var found = List<[List<Size>; 2]>()
   for larger in groups {
-    for smaller in groups.filter(group => group.size + 2 <= larger.size) {
-      expect larger.all(a => smaller.any(b => are_nested(words[a], words[b])))
+    for smaller in groups.filter(group => group.size < larger.size) {
+      var pairs: List<[List<Size>; 2]> = [[[], []]]
+      for word in larger + smaller { pairs = pairs.flat_map(pair => with_word(pair, word, words)) }
+
+      found += pairs.filter(pair => pair.all(group => group.size > smaller.size))
     }
   }
+
+  found
+}
+
+fn with_word(pair: [List<Size>; 2], word: Size, words: [Word]) -> List<[List<Size>; 2]> {
+  var found = List<[List<Size>; 2]>()
+  for side, group in pair {
+    if group.any(other => are_nested(words[word], words[other])) { continue }
+    var joined = copy pair
+    joined[side].push(word)
+    found.push(joined)
+  }
+
+  found
+}
+
+pub fn expect_even(groups: [List<Size>], words: [Word]) {
+  expect evener_pairs(groups, words).is_empty()
+}
+
+type PieceLength = Int where 1 <= it <= 3
+pub type Compound = List<PieceLength> where 1 <= it.size <= 4
+
+// Lists each compound and its pieces, as with CARPET, CAR and PET. No two pieces share a letter.
+pub fn list_of_compounds(compounds: [Compound]) -> Text {
+  var entries = List<Text>(), next = 0x4e00
+  for lengths in compounds {
+    var pieces = List<Text>()
+    for length in lengths {
+      letters = List.filled_by(length, i => Char.of(u32(next + i)) else panic("it's a letter"))
+      pieces.push(Text.from_chars(letters))
+      next += length
+    }
+
+    entries += [pieces.join("")] + pieces
+  }
+
+  entries.join(",")
 }
 
 pub fn leftovers(puzzle: Puzzle, request: Request) -> Text {

@@ -1,4 +1,7 @@
-import ./samples { Spelling, are_nested, expect_even, expect_shared, fewest_grids, list_of }
+import ./samples {
+  Compound, Spelling, are_nested, expect_even, expect_shared, fewest_grids, list_of,
+  list_of_compounds,
+}
 import ./words { parse_spelling_list }
 
 fn shared(list: Str) -> List<Text> {
@@ -34,6 +37,13 @@ test "a list is shared evenly among the fewest grids, or among more" (
   count = min(chain.size + each(0, Int(extra) % 7), listed.size)
   groups = families.share(count)
   expect groups.size == count
+  expect_shared(groups, listed)
+  expect_even(groups, listed)
+}
+
+test "no two grids could share families of any sizes more evenly" (compounds: [Compound; 5]) {
+  listed = parse_spelling_list(list_of_compounds(compounds))
+  groups = Families(listed).share(each(2, 3, 4))
   expect_shared(groups, listed)
   expect_even(groups, listed)
 }
