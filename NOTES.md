@@ -14,6 +14,7 @@
 8. Unless I choose a size, I never get more grids than my list needs.
 9. With `--no-accents`, no square shows an accented A to Z, whether it belongs to a word, the message, a decoy or the other filler.
 10. My pupils see each word properly spelled in the list, with its accents.
+11. Where there's room, no two grids could share their words more evenly. Evenness never adds a grid.
 
 ## Other rules that a user would notice
 - When a word is reported, no puzzle is made.
@@ -35,9 +36,9 @@
 
 With `--split`:
 - If the search without `--split` makes a puzzle, that's the result. If it doesn't, the result is never one grid.
-- Without `--size`, the grids are squares of one size, and no word could move to a grid with at least two fewer words and still keep rule 7.
+- Without `--size`, the grids are squares of one size, and no two of them could share their words between them more evenly and still keep rule 7. Evenness goes by the number of words.
 - Without `--size`, the message never adds a grid. If no way is found to place it in the fewest grids, or to fill their gaps, the command refuses, even if each word alone would do.
-- With `--size`, every grid has that size. A grid is added only when the search can't fit the words and the message into fewer, and the grids are as even as the search finds room for.
+- With `--size`, every grid has that size. A grid is added only when the search can't fit the words and the message into fewer, and any two grids are as even as the search finds room for.
 - Grids are numbered by their earliest words, and each grid's words keep the list's order.
 - A grid's decoys come from its own words. Another grid's word may read in it.
 - A banned word inside a listed one, a word that's too long for `--size`, or a message that can't be placed even with a word alone stops the whole command. If the message is too long, the shortfall that's given is the longest word's.

@@ -39,8 +39,8 @@ HOP can't share a grid with HOPPING, nor WAS with SAW, and a long list won't fit
     echo "hop, hopping, was, saw, frog, pond" | out/wordsearch --split --sheet sheet.svg
 
 Each word goes to one grid, and each grid is a whole puzzle, with all the bans and the whole message. The sheet is still one page, and so is the key. If one grid will do, `--split` changes nothing.
-- Without `--size`, you get the fewest grids that keep such words apart, as squares of one size with the words shared evenly.
-- With `--size`, a grid is added only when the search can't fit the words and the message into fewer, and they're as even as it finds room for.
+- Without `--size`, you get the fewest grids that keep such words apart, as squares of one size. No two of them could share their words more evenly and still keep such words apart.
+- With `--size`, a grid is added only when the search can't fit the words and the message into fewer, and any two are as even as it finds room for. Evenness never adds a grid.
 
 A banned word inside a listed one, a word that's too long, or a message that can't be placed still stops the command. Without `--size`, no grid is added for the message's sake, so if it's refused, try giving a size.
 
@@ -91,7 +91,7 @@ The checks are proved to catch any puzzle that breaks these rules. If a check ev
 
 **Also only tested:** finding a puzzle at all, the number of crossings, the decoys, the filler and the options.
 - The picture tests read each SVG back. They check that every loop and highlight surrounds the right letters, that the sheet marks none, that both have the word list, and that no text is cut off or covered. With several grids, they check each one, and that they stand apart. Text widths there are estimates, and no test uses a browser.
-- On short lists, the number of grids is compared with trying every way to share the words. With `--size`, that's done for grids of one row, and for how even they are too.
+- On short lists, the number of grids, and how even any two of them are, is compared with trying every way to share the words. With `--size`, that's done for grids of one row.
 - test/solve.py solves the built program's puzzles by itself, and compares its answers with the key. It takes accents off by Python's Unicode tables, and tries every capital that they can take apart.
 
 The search isn't exhaustive. In a very tight grid, another `--seed` may fit a word that this one didn't, or need a grid fewer. If a message is refused for spelling one of your words, a narrower `--size` or more directions may break it up.

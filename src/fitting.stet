@@ -41,32 +41,37 @@ pub fn fit(
 
   search = Search { request, families, shape, effort }
   var parts = search.enough_parts(fewest, edit rng)
-  while parts.size > fewest
-      and search.attempt(() => search.with_one_fewer(parts, edit rng)) is some(fewer) {
-    parts = fewer
+  while parts.size > fewest {
+    fewer = search.attempt(() => search.with_one_fewer(parts, edit rng))
+      else search.shared_afresh(parts.size - 1, edit rng)
+    parts = fewer else break
   }
 
   search.even_out(edit parts, edit rng)
   parts.sorted_by(part => part.positions[0]).map(part => search.polished(part, edit rng))
 }
 
-// Shares the words evenly among more and more grids, until they all fit.
+// Spreads the words over more and more grids, until they all fit. Families aren't evened out
+// yet, since that could add a grid.
 fn Search.enough_parts(self, fewest: Size, edit rng: Rng) -> List<Part> {
   claim if fails Impossible(e) { are_from_search(e.problems) }
 
   var count = fewest
   while count < @request.words.size {
-    if @fit_all(@families.share(count), edit rng) is some(parts) { return parts }
+    if @fit_all(@families.spread(count), trials_per_puzzle, edit rng) is some(parts) {
+      return parts
+    }
+
     count += count.ceil_div(4)
   }
 
   @each_alone(edit rng)
 }
 
-fn Search.fit_all(self, groups: [List<Size>], edit rng: Rng) -> List<Part>? {
+fn Search.fit_all(self, groups: [List<Size>], tries_per_puzzle: Int, edit rng: Rng) -> List<Part>? {
   var parts = List<Part>()
   for group in groups.sorted_by(group => -@letter_count(group)) {
-    spots = @squeezed(group, Map(), @lengths(), trials_per_puzzle, edit rng)
+    spots = @squeezed(group, Map(), @lengths(), tries_per_puzzle, edit rng)
     if spots.has(none) { return none }
     parts.push(try @finished(group, spots, edit rng))
   }
@@ -114,6 +119,13 @@ fn Search.with_one_fewer(self, parts: [Part], edit rng: Rng) -> List<Part>? {
   @rehoused(others, easiest.positions, capacities, patience_for_fewer, edit rng)
 }
 
+// Families that were too lopsided for this many grids may fit once they're shared evenly.
+fn Search.shared_afresh(self, count: Size, edit rng: Rng) -> List<Part>? {
+  groups = @families.share(count)
+  if groups == @families.spread(count) { return none }
+  @fit_all(groups, trials_per_puzzle, edit rng)
+}
+
 // Goes on until it has failed to even out every two grids that differ by two words or more.
 fn Search.even_out(self, edit parts: List<Part>, edit rng: Rng) {
   var failed = Set<(List<Size>, List<Size>)>(), is_done = false
@@ -124,7 +136,11 @@ fn Search.even_out(self, edit parts: List<Part>, edit rng: Rng) {
         if parts[larger].positions.size < parts[smaller].positions.size + 2 { continue }
         pair = (parts[larger].positions, parts[smaller].positions)
         if failed.has(pair) { continue }
-        if @attempt(() => @more_even(parts, larger, smaller, edit rng)) is some(evened) {
+        found = @attempt(
+          () => @more_even(parts, larger, smaller, edit rng)
+            else @redivided(parts, larger, smaller, edit rng)
+        )
+        if found is some(evened) {
           parts = evened
           is_done = false
         } else {
@@ -156,9 +172,47 @@ fn Search.more_even(
   var capacities = parts.map(part => Int(part.positions.size))
   capacities[larger] = rest.size
   capacities[smaller] = rest.size
-  patience = min(patience_for_pair, patience_for_all_pairs.ceil_div(parts.size * parts.size))
-  evened = try @rehoused(start, waiting, capacities, patience, edit rng)
+  evened = try @rehoused(start, waiting, capacities, pair_patience(parts.size), edit rng)
   if unevenness(evened) < unevenness(parts) { evened } else { none }
+}
+
+// Tries more even ways to divide the two grids' words, in which whole families may change places.
+// Those that share the letters best are likeliest to fit, so they come first and get most rounds.
+fn Search.redivided(
+  self,
+  parts: [Part],
+  larger: Size,
+  smaller: Size,
+  edit rng: Rng,
+) -> List<Part>? {
+  had = parts[smaller].positions.size
+  patience = pair_patience(parts.size)
+  var words = parts[larger].positions + parts[smaller].positions
+  most = @families.divide(words, words.size / 2).0.size
+  if most == had { return none }
+
+  var divisions = Set<(List<Size>, List<Size>)>()
+  for draw in 0..patience {
+    rng.shuffle(edit words)
+    (fewer, more) = @families.divide(words, most - draw % (most - had))
+    if fewer.size > had { _ = divisions.add((fewer, more)) }
+  }
+
+  ranked = divisions.keys().sorted_by(((a, b)) => max(@letter_count(a), @letter_count(b)))
+  for rank, (fewer, more) in ranked {
+    tries_per_puzzle = (rank + 1) * offers_per_puzzle / patience
+    pair = @fit_all([fewer, more], tries_per_puzzle, edit rng) else continue
+    var evened = copy parts
+    evened[larger] = pair[0]
+    evened[smaller] = pair[1]
+    return evened
+  }
+
+  none
+}
+
+fn pair_patience(grid_count: Size) -> Int {
+  min(patience_for_pair, patience_for_all_pairs.ceil_div(grid_count * grid_count))
 }
 
 fn unevenness(parts: [Part]) -> Int { parts.sum(part => part.positions.size * part.positions.size) }

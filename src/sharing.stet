@@ -36,8 +36,30 @@ pub fn Families.longest_chain(self) -> List<Size> {
 }
 
 // Returns each grid's words in the list's order, and the grids in the order of their first words.
-// No word could move to a grid that has at least two fewer words and none of its rivals.
+// No two grids could share their words more evenly.
 pub fn Families.share(self, grid_count: Size) -> List<List<Size>> {
+  var groups = @spread(grid_count), is_even = false
+  while not is_even {
+    is_even = true
+    for larger in 0..grid_count {
+      for smaller in 0..grid_count {
+        if groups[larger].size < groups[smaller].size + 2 { continue }
+        words = (groups[larger] + groups[smaller]).sorted()
+        (fewer, more) = @divide(words, words.size / 2)
+        if fewer.size > groups[smaller].size {
+          groups[smaller] = fewer
+          groups[larger] = more
+          is_even = false
+        }
+      }
+    }
+  }
+
+  groups.sorted_by(group => group[0])
+}
+
+// Like `share`, but only as even as moving one word at a time can make it.
+pub fn Families.spread(self, grid_count: Size) -> List<List<Size>> {
   require @depths.all(depth => depth < grid_count) and grid_count <= @depths.size
 
   var homes = copy @depths, sizes = List.filled(grid_count, 0), is_even = false
@@ -62,4 +84,62 @@ pub fn Families.share(self, grid_count: Size) -> List<List<Size>> {
   var groups = List.filled(grid_count, List<Size>())
   for word, home in homes { groups[home].push(word) }
   groups.sorted_by(group => group[0])
+}
+
+// Divides two grids' words between them afresh, so that the first gets as many as it can without
+// going over the limit. One of the two has to be within it already. Where there are several ways,
+// the order of `words` decides.
+pub fn Families.divide(self, words: [Size], limit: Size) -> (List<Size>, List<Size>) {
+  clusters = @clusters(words)
+  spare = Size(limit - clusters.sum(cluster => cluster.fewer.size))
+
+  // The first grid starts with each cluster's smaller side, and gains words by swapping sides.
+  // For each gain that's possible, this has the last of the clusters whose swaps add up to it.
+  var last_swaps = List<Size?>.filled(spare + 1, none)
+  for i, cluster in clusters {
+    for gain in reverse max(cluster.gap(), 1)..spare + 1 {
+      rest = gain - cluster.gap()
+      if last_swaps[gain] is none and (rest == 0 or last_swaps[rest] is not none) {
+        last_swaps[gain] = i
+      }
+    }
+  }
+
+  var swapped = Set<Size>(), wanted = last_swaps.find_last_where(last => last is not none) else 0
+  while last_swaps[wanted] is some(i) {
+    _ = swapped.add(i)
+    wanted -= clusters[i].gap()
+  }
+
+  var first = List<Size>(), second = List<Size>()
+  for i, cluster in clusters {
+    first += if swapped.has(i) { cluster.more } else { cluster.fewer }
+    second += if swapped.has(i) { cluster.fewer } else { cluster.more }
+  }
+
+  (first.sorted(), second.sorted())
+}
+
+// Words of two grids that are linked by rivalries, by the grids that they're in. If one of them
+// changes grids, they all have to.
+data Cluster { fewer: List<Size>, more: List<Size> }
+
+fn Cluster.gap(self) -> Int { @more.size - @fewer.size }
+
+fn Families.clusters(self, words: [Size]) -> List<Cluster> {
+  var clusters = List<Cluster>(), unvisited = Set.of(words)
+  for start in words {
+    if not unvisited.has(start) { continue }
+    var sides: [List<Size>; 2] = [[], []], pending: List<(Size, Int)> = [(start, 0)]
+    while pending.pop() is some((word, side)) {
+      if not unvisited.swap_remove(word) { continue }
+      sides[side].push(word)
+      for rival in @rivals[word] { pending.push((rival, 1 - side)) }
+    }
+
+    sides.sort_by(side => side.size)
+    clusters.push(Cluster { fewer: sides[0], more: sides[1] })
+  }
+
+  clusters
 }
