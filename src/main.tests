@@ -109,11 +109,22 @@ test "a picture never replaces a word list" with scenarios {
   })
 }
 
-test "the key is never saved where the pupils' sheet should be" with scenarios {
+test "if the sheet and the key are given one file, it's neither changed nor made" with scenarios {
   with_tool(() => {
-    expect run_command("words -o page.svg -k ./page.svg")
-      == refused(2, ["the key would overwrite the sheet, so it wasn't saved"])
-    expect read_file("page.svg")?.count("class=\"answer\"") == 0
+    earlier = each(none, "<svg lastweek/>\n")
+    if earlier is some(svg) { write_file("page.svg", svg) }
+    result = run_command("words -o page.svg -k {each("page.svg", "./page.svg")}")
+    expect read_file("page.svg") == earlier
+    expect result == refused(2, ["the key would overwrite the sheet, so neither was saved"])
+  })
+}
+
+test "a key that can't be saved leaves the old sheet" with scenarios {
+  with_tool(() => {
+    write_file("sheet.svg", "<svg lastweek/>\n")
+    expect run_command("-o sheet.svg -k missing/key.svg", input: "cat, dog\n")
+      == refused(3, ["\"missing/key.svg\": no such file or folder"])
+    expect read_file("sheet.svg") == "<svg lastweek/>\n"
   })
 }
 
