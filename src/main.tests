@@ -1,5 +1,5 @@
 // These tests run the real main on a simulated machine.
-import server/scenarios { CommandResult, read_file, run_command, write_file }
+import server/scenarios { CommandResult, main_host, read_file, run_command, write_file }
 
 fn with_tool(scene: fn()) {
   scenarios.run(main, autostart: false, files: [("words", "cat\ntiger\nrabbit\n")], scene)
@@ -125,6 +125,40 @@ test "a key that can't be saved leaves the old sheet" with scenarios {
     expect run_command("-o sheet.svg -k missing/key.svg", input: "cat, dog\n")
       == refused(3, ["\"missing/key.svg\": no such file or folder"])
     expect read_file("sheet.svg") == "<svg lastweek/>\n"
+  })
+}
+
+type Fault = failed_call(Int) | room(Int) | denied(Text)
+
+// A run makes fewer calls to the disk than this.
+const max_disk_calls = 80
+
+test "whatever the disk refuses, both pictures are saved or neither changes" with scenarios {
+  with_tool(() => {
+    expect run_command("-s 3x1 -o right-sheet -k right-key", input: "cat").exit_code == 0
+    for name in ["sheet", "key"] {
+      if each(false, true) { write_file(name, "<svg old-{name}/>") }
+    }
+
+    earlier = (read_file("sheet"), read_file("key"))
+    fault = each(
+      List.filled_by(max_disk_calls + 1, count => Fault.failed_call(count))
+        + List.filled_by(10, i => Fault.room(300 * i))
+        + [Fault.denied("sheet"), Fault.denied("key")]
+    )
+    main_host().edit_disk(disk => match fault {
+      :failed_call(count) => disk.failing_calls = [count]
+      :room(bytes) => disk.free_bytes = bytes
+      :denied(name) => disk.denied = [name]
+    })
+
+    if run_command("-s 3x1 -o sheet -k key", input: "cat").exit_code == 0 {
+      expect read_file("sheet") == read_file("right-sheet")
+      expect read_file("key") == read_file("right-key")
+    } else {
+      expect (read_file("sheet"), read_file("key")) == earlier
+      expect fault != :failed_call(max_disk_calls)
+    }
   })
 }
 

@@ -62,3 +62,43 @@ if [ -w /dev/full ]; then
   test "$code" = 3
   grep -q 'the disk is full' errors
 fi
+
+# If either picture has nowhere to go, the other's file isn't touched, made or sent down its pipe.
+mkdir pictures
+echo '<svg lastweek/>' > pictures/old.svg
+ln pictures/old.svg same-file.svg
+ln -s new.svg pictures/link.svg
+ln -s /dev/stdout piped.svg
+ls -A pictures > names
+
+expect_no_change() {
+  expected=$1
+  shift
+  code=0
+  "$PROGRAM" words.txt "$@" > printed 2> errors || code=$?
+  test "$code" = "$expected"
+  test ! -s printed
+  test pictures/old.svg -ef same-file.svg
+  grep -q lastweek pictures/old.svg
+  ls -A pictures | diff names -
+}
+
+for good in pictures/old.svg pictures/new.svg pictures/link.svg /dev/stdout piped.svg; do
+  for bad in missing/picture.svg pictures $(test -w /dev/full && echo /dev/full); do
+    expect_no_change 3 --sheet "$good" --key "$bad"
+    expect_no_change 3 --sheet "$bad" --key "$good"
+  done
+done
+
+expect_no_change 2 --sheet pictures/old.svg --key same-file.svg
+expect_no_change 2 --sheet pictures/new.svg --key pictures/link.svg
+expect_no_change 2 --sheet pictures/link.svg --key pictures/new.svg
+
+# One picture can go down a pipe while the other is saved.
+for pipe in /dev/stdout piped.svg; do
+  rm -f sheet.svg key.svg
+  "$PROGRAM" words.txt --sheet "$pipe" --key key.svg | cat > with-sheet
+  "$PROGRAM" words.txt --sheet sheet.svg --key "$pipe" > with-key
+  cat sheet.svg expected | diff - with-sheet
+  cat key.svg expected | diff - with-key
+done
