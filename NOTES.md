@@ -15,13 +15,14 @@
 9. With `--no-accents`, no square shows an accented A to Z, whether it belongs to a word, the message, a decoy or the other filler.
 10. My pupils see each word properly spelled in the list, with its accents.
 11. Where there's room, no two grids could share their words more evenly. Evenness never adds a grid.
+12. A picture that can't be saved never leaves me with a new sheet and an old key, or the other way round.
 
 ## Other rules that a user would notice
 - When a word is reported, no puzzle is made.
 - "Exactly once" counts directions that aren't allowed. So RAT lies inside STAR, and WAS and SAW can't share a grid, even one that only runs right and down.
 - A message that's shorter than the gaps takes the first ones in reading order, and decoys take the rest.
 - Without `--no-accents`, É isn't the same letter as E, so banning a word doesn't ban its accented look-alikes. Nor are ẞ and SS the same, or a Latin and a Cyrillic A.
-- The sheet is saved before the key. If the key then can't be, the command fails, and an older key stays beside the new sheet.
+- If either picture can't be saved, neither file is changed or made. The puzzle is printed afterwards, so if only that fails, both pictures are new.
 - Words go in the grid as capitals. Their spaces, hyphens, apostrophes and periods stay out of the grid, but show in the word list.
 - A list entry with any other non-letter, such as `1. cat`, is refused by name. That goes for banned lists too, since skipping an entry could let its word through.
 - Lists are UTF-8, with or without a byte-order mark.
@@ -31,7 +32,7 @@
 - A crossing is a square where words on different lines meet. Words may also overlap end to end, which isn't counted.
 - A decoy has at least two letters and runs in an allowed direction. A gap that no decoy covers gets a letter from the whole list, or failing that, one from A to Z. A list that begins in Greek, Cyrillic or Armenian gets that alphabet instead.
 - The puzzle goes to standard output, and its size and crossings to standard error.
-- A picture only replaces an empty file, or an older picture that begins with `<svg `. Any other file may be a word list, so the command refuses. If the key and the sheet are given the same file, it gets the sheet, and the command fails.
+- A picture only replaces an empty file, or an older picture that begins with `<svg `. Any other file may be a word list, so the command refuses. If the key and the sheet are given the same file, it isn't changed or made, and the command exits with 2.
 - Without `--split`, a refusal for a word that lies inside another listed word, or that found no room, ends with a line that suggests `--split`.
 
 With `--split`:

@@ -8,7 +8,7 @@ Build it with `stet release -o out/wordsearch`. Then:
       --directions right,down,down-right,up-right --message "Hop to it!" \
       --sheet sheet.svg --key key.svg
 
-Open the pictures in a browser to print them. They replace older pictures of the same names, but never a word list.
+Open the pictures in a browser to print them. They replace older pictures of the same names, but never a word list. If either can't be saved, or both are given the same file, neither file is changed or made.
 
 | Option | What it does |
 |-|-|
@@ -56,6 +56,8 @@ Only a letter that Unicode takes apart into one of A to Z and one or more marks 
 ## Limits
 **Languages** have to run left to right, with one character to a letter and the usual capitals. So ß becomes SS, and a Turkish i becomes I. A word that needs a combining mark, as in Hindi or the Greek ΐ, is refused by name, unless the mark is on one of A to Z and you give `--no-accents`. Hebrew and Arabic are accepted, but laid out from the left.
 
+**The sheet and the key** can still be left mismatched by two runs at once on the same files, or by one that's killed or loses power. That can also happen if the disk fails in the last step of a save, and again as the old picture is put back, but then the command says so. A picture that has gone down a pipe can't be taken back.
+
 **Size** has no set limit. A square takes about 80 bytes, and a huge `--size` runs out of memory instead of being refused.
 
 Twenty words take about two seconds, and so do a thousand. Ten thousand take two minutes. With `--split`, each grid takes as long as its own words would, and `--size` adds the search for room. Sixty words at `--size 10` take 10 to 20 seconds, or 50 with 20,000 banned words.
@@ -87,10 +89,11 @@ The checks are proved to catch any puzzle that breaks these rules. If a check ev
 | Every entry of a list becomes a word, unless it's blank, another word has the same capitals, or the list is refused. | Telling a repeat from a different word with the same capitals, such as Maße and Masse. |
 | With `--no-accents`, listed and banned words lose their accents for the grid. The spelling that's kept for the word list is still your entry in capitals. | That those capitals keep their accents. Which letters count as an accented A to Z, and what each becomes. Dropping an accent that Unicode can't join to its letter, as in Ẹ́. |
 | The squares that the key is given to highlight are the first leftover ones, one for each letter of the message. | |
-| No file changes until the lists have been read and the puzzles have been made. Then only the sheet is saved to `--sheet`, and only the key to `--key`, each just after a check of what it would replace. | That this check lets through only an older picture or an empty file, and that the key never replaces the sheet. |
+| No file changes until the lists have been read and the puzzles have been made. Then only the sheet is saved to `--sheet`, and only the key to `--key`, each after a check of what it would replace. The only other change is to undo one of those saves. | That this check lets through only an older picture or an empty file, that the key never replaces the sheet, and that a failed save leaves both files as they were. |
 
 **Also only tested:** finding a puzzle at all, the number of crossings, the decoys, the filler and the options.
 - The picture tests read each SVG back. They check that every loop and highlight surrounds the right letters, that the sheet marks none, that both have the word list, and that no text is cut off or covered. With several grids, they check each one, and that they stand apart. Text widths there are estimates, and no test uses a browser.
+- Saving is tried on a simulated disk that's full, or that fails each of its calls in turn.
 - On short lists, the number of grids, and how even any two of them are, is compared with trying every way to share the words. With `--size`, that's done for grids of one row.
 - test/solve.py solves the built program's puzzles by itself, and compares its answers with the key. It takes accents off by Python's Unicode tables, and tries every capital that they can take apart.
 

@@ -162,6 +162,19 @@ test "whatever the disk refuses, both pictures are saved or neither changes" wit
   })
 }
 
+test "if the disk goes on failing, so that a save can't be undone, the teacher is told"
+    with scenarios {
+  with_tool(() => {
+    for name in ["sheet", "key"] { write_file(name, "<svg old/>") }
+    count = each(0..max_disk_calls)
+    main_host().edit_disk(disk => { disk.failing_calls = [count] + List.filled(1_000, 0) })
+    result = run_command("-s 3x1 -o sheet -k key", input: "cat")
+    if result.exit_code != 0 and ["sheet", "key"].any(name => read_file(name) != "<svg old/>") {
+      expect result.stderr.contains("the sheet and the key may not match now")
+    }
+  })
+}
+
 test "a picture never replaces a banned list that has no words yet" with scenarios {
   with_tool(() => {
     contents = each("", "\n")

@@ -84,12 +84,21 @@ expect_no_change() {
 }
 
 for good in pictures/old.svg pictures/new.svg pictures/link.svg /dev/stdout piped.svg; do
-  for bad in missing/picture.svg pictures $(test -w /dev/full && echo /dev/full); do
+  for bad in missing/picture.svg pictures; do
     expect_no_change 3 --sheet "$good" --key "$bad"
     expect_no_change 3 --sheet "$bad" --key "$good"
   done
 done
 
+if [ -w /dev/full ]; then
+  for good in pictures/old.svg pictures/new.svg pictures/link.svg; do
+    expect_no_change 3 --sheet "$good" --key /dev/full
+    expect_no_change 3 --sheet /dev/full --key "$good"
+  done
+fi
+
+expect_no_change 3 --sheet missing/picture.svg --key missing/picture.svg
+expect_no_change 2 --sheet /dev/stdout --key /dev/stdout
 expect_no_change 2 --sheet pictures/old.svg --key same-file.svg
 expect_no_change 2 --sheet pictures/new.svg --key pictures/link.svg
 expect_no_change 2 --sheet pictures/link.svg --key pictures/new.svg
@@ -102,3 +111,5 @@ for pipe in /dev/stdout piped.svg; do
   cat sheet.svg expected | diff - with-sheet
   cat key.svg expected | diff - with-key
 done
+
+"$PROGRAM" words.txt --sheet /dev/fd/3 --key key.svg 3>&1 > printed | diff sheet.svg -
