@@ -476,3 +476,35 @@ test "whole families change places, in grids with no square to spare" with scena
     ).stdout == rows_printed([(row, "CARPET  HOT     DOG"), (row, "CAR     PET     HOTDOG")])
   })
 }
+
+test "with no size, a message that fits a larger square gets its puzzle" with scenarios {
+  with_tool(() => {
+    command = "-m 'Well done, see you next week' --seed {each(0, 1)}"
+    expect word_counts(run_command(command, input: "no, go, so, me, we, be")) == [6]
+  })
+}
+
+test "so does one whose list is split, and it adds no grid" with scenarios {
+  with_tool(() => {
+    command = "--split -m 'Have a great weekend'"
+    expect word_counts(run_command(command, input: "at, cat, hat, mat, sat, bat")) == [1, 5]
+  })
+}
+
+test "a message isn't said to spell a word that only its rows make" with scenarios {
+  with_tool(() => {
+    expect run_command("-s 2 -m Oh {each("", "--split")}", input: "no\n") == refused(1, [
+      "the message couldn't be placed in any arrangement that was tried",
+      "try rewording the message",
+    ])
+  })
+}
+
+test "a word that the message holds is named, with a hint to reword it" with scenarios {
+  with_tool(() => {
+    expect run_command("--split -m 'Great job'", input: "cat, dog, a\n") == refused(1, [
+      "the message spells A in every arrangement that was tried",
+      "try rewording the message",
+    ])
+  })
+}
