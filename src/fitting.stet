@@ -37,7 +37,7 @@ pub fn fit(
   effort: Int,
   edit rng: Rng,
 ) -> List<Part> {
-  claim if fails Impossible(e) { are_from_search(e.problems) }
+  claim if fails Impossible(e) { are_from_search(e.problems, request) }
 
   search = Search { request, families, shape, effort }
   var parts = search.enough_parts(fewest, edit rng)
@@ -54,7 +54,7 @@ pub fn fit(
 // Spreads the words over more and more grids, until they all fit. Families aren't evened out
 // yet, since that could add a grid.
 fn Search.enough_parts(self, fewest: Size, edit rng: Rng) -> List<Part> {
-  claim if fails Impossible(e) { are_from_search(e.problems) }
+  claim if fails Impossible(e) { are_from_search(e.problems, @request) }
 
   var count = fewest
   while count < @request.words.size {
@@ -82,7 +82,7 @@ fn Search.fit_all(self, groups: [List<Size>], tries_per_puzzle: Int, edit rng: R
 // If the message is too long, it lacks the most squares beside the longest word, so only that
 // shortfall is given.
 fn Search.each_alone(self, edit rng: Rng) -> List<Part> {
-  claim if fails Impossible(e) { are_from_search(e.problems) }
+  claim if fails Impossible(e) { are_from_search(e.problems, @request) }
 
   var parts = List<Part>(), problems = List<Problem>()
   for word in sharing.positions(@request.words.size).sorted_by(word => -@letter_count([word])) {

@@ -54,7 +54,8 @@ pub fn make(
   claim if succeeds { names_every_misfit([], request, shape) }
   claim if fails Impossible(e) { names_every_misfit(e.problems, request, shape) }
 
-  // A refusal gives a reason, and never calls a word nested or too long when it isn't.
+  // A refusal gives a reason, and never calls a word nested or too long when it isn't. Nor does it
+  // say that the message spells a word that it doesn't hold.
   claim if fails Impossible(e) {
     e.problems.size > 0 and every problem in e.problems { is_fair(problem, request, shape) }
   }
@@ -114,7 +115,7 @@ spec fn is_too_long(word: Word, request: Request, shape: Shape) -> Bool {
   every direction in request.directions { not has_room(shape, word.letters.size, direction) }
 }
 
-// Nothing is claimed of the problems that the search reports, since it isn't exhaustive.
+// The search isn't exhaustive, so this doesn't say that what it found no way to do is impossible.
 pub spec fn is_fair(problem: Problem, request: Request, shape: Shape?) -> Bool {
   match problem {
     :nested_word(nesting) => lies_inside(nesting.inner, nesting.outer)
@@ -126,13 +127,22 @@ pub spec fn is_fair(problem: Problem, request: Request, shape: Shape?) -> Bool {
       and request.words.has(nesting.outer)
     :too_long(word, chosen) =>
       shape == chosen and request.words.has(word) and is_too_long(word, request, chosen)
+    :message_spells(word) => message_holds(request, word)
     else => true
   }
 }
 
-pub spec fn are_from_search(problems: [Problem]) -> Bool {
+spec fn message_holds(request: Request, word: Word) -> Bool {
+  request.message is some(message) and lies_inside(word, message)
+}
+
+pub spec fn are_from_search(problems: [Problem], request: Request) -> Bool {
   problems.size > 0 and every problem in problems {
-    problem is not :nested_word(_) | :nested_ban(_) | :too_long(_, _)
+    match problem {
+      :nested_word(_) | :nested_ban(_) | :too_long(_, _) => false
+      :message_spells(word) => message_holds(request, word)
+      else => true
+    }
   }
 }
 
@@ -166,7 +176,7 @@ pub fn make_in_any_square(
   effort: Int,
   edit rng: Rng,
 ) -> List<Part> {
-  claim if fails Impossible(e) { are_from_search(e.problems) }
+  claim if fails Impossible(e) { are_from_search(e.problems, request) }
 
   var side = 1, retries_left = max_retries
   for group in groups { side = max(side, first_side(request.only(group))) }
@@ -203,7 +213,7 @@ pub fn make_in(
   edit rng: Rng,
   start: [Spot?] = [],
 ) -> Part {
-  claim if fails Impossible(e) { are_from_search(e.problems) }
+  claim if fails Impossible(e) { are_from_search(e.problems, whole) }
 
   request = whole.only(positions)
   watchlist = Watchlist(request)
@@ -226,7 +236,7 @@ pub fn make_in(
 }
 
 fn remaining_problems(edit board: Board) -> List<Problem> {
-  claim result.is_empty() or are_from_search(result)
+  claim result.is_empty() or are_from_search(result, old board.request)
 
   // The words that are named as crowded out are just those that the search left off the board.
   claim every i, spot in old board.spots {

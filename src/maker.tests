@@ -1,7 +1,7 @@
 import unicode
 import ./grid { Direction, Spot, Square }
 import ./samples {
-  Spelling, appearances, expect_rules_kept, grid_of, leftovers, list_of, request_for,
+  Letter, Spelling, appearances, expect_rules_kept, grid_of, leftovers, list_of, request_for,
 }
 
 const slight_effort = 500
@@ -219,4 +219,27 @@ test "a puzzle keeps to its list's alphabet, since another's letters may look th
   request = without_conflicts(request_for(list))
   puzzle = make(request, Shape { width: 8, height: 8 }, seed, slight_effort)
   expect puzzle.grid.letters.all(letter => unicode.script(letter) == unicode.script(a))
+}
+
+// With Xs between its letters, the message holds no word, but its rows may spell one between them.
+test "with no size, a message is only refused if each larger square up to 15 refuses it" (
+  listed: [[Letter; 2]; 5],
+  letters: [Letter; 20],
+  direction: Direction,
+  seed: Int,
+) {
+  list = list_of(listed.map(pair => Spelling([pair[0], pair[1]])))
+  message = letters.map(letter => letter.name).join(each("x", ""))
+  request = without_conflicts(request_for(list, "", [direction], message))
+  puzzle = make(request, none, seed, slight_effort) catch e {
+    expect not e.problems.any(problem => problem is :crowded_out(_, _) | :message_too_long(_, _))
+    for side in first_side(request)..=15 {
+      shape = Shape { width: side, height: side }
+      expect make(request, shape, seed, slight_effort) fails Impossible { .. }
+    }
+
+    return
+  }
+
+  expect_rules_kept(puzzle, request, Text.from_chars(request.message_letters()))
 }

@@ -63,7 +63,7 @@ fn try_one_grid(request: Request, shape: Shape?, seed: Int, effort: Int) -> List
 fn in_several_grids(request: Request, shape: Shape?, seed: Int, effort: Int) -> List<Part> {
   claim if succeeds { all_keep_the_rules(result, request) }
   claim if succeeds and shape is none { needs_grids(request.words, result.size) }
-  claim if fails Impossible(e) { are_from_search(e.problems) }
+  claim if fails Impossible(e) { are_from_search(e.problems, request) }
 
   families = Families(request.words)
   chain = families.longest_chain()
