@@ -16,6 +16,7 @@
 10. My pupils see each word properly spelled in the list, with its accents.
 11. Where there's room, no two grids could share their words more evenly. Evenness never adds a grid.
 12. A picture that can't be saved never leaves me with a new sheet and an old key, or the other way round.
+13. I'm never told that my message spells a word that it doesn't hold.
 
 ## Other rules that a user would notice
 - When a word is reported, no puzzle is made.
@@ -29,6 +30,8 @@
 - A word that's listed twice is hidden once. Two spellings of the same letters, such as ITS and IT'S, lie inside each other. So do two words with the same capitals, such as Maße and Masse.
 - A message may have any punctuation, but no digits. Pupils see a blank for each of its letters, so they know where it ends. An underscore counts as a space.
 - A message may hold a listed or a banned word if the answers can break it up in the grid. Otherwise that word is named. A message that's too long for the grid is refused, and never cut short.
+- A message holds a word if its letters, without spaces or punctuation, have that word in a row, forwards or backwards. If only other words were in the way, the refusal says that the message couldn't be placed. Both refusals end with a line that suggests rewording it.
+- Without `--size`, a message is only refused after every square has been tried, from the one that suits the words up to 15x15. At least two larger than the first are tried, even beyond 15. The other squares are skipped if it spells a word of one letter, which none could break up.
 - A crossing is a square where words on different lines meet. Words may also overlap end to end, which isn't counted.
 - A decoy has at least two letters and runs in an allowed direction. A gap that no decoy covers gets a letter from the whole list, or failing that, one from A to Z. A list that begins in Greek, Cyrillic or Armenian gets that alphabet instead.
 - The puzzle goes to standard output, and its size and crossings to standard error.

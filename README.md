@@ -84,7 +84,7 @@ The checks are proved to catch any puzzle that breaks these rules. If a check ev
 |-|-|
 | The printout, the sheet and the key are made from the same checked puzzles, in the same order. Without `--split` there's one grid, which has every word. | That each grid is full and of the size that you chose, and which way each direction's name points. With `--split`, how even the grids are, their order, and how few there are with `--size`. |
 | No puzzle is made if a banned word lies inside a listed one, forwards or backwards, or a word is too long for `--size`. Without `--split`, the same goes for a listed word inside another. Every such word is reported, though a word that lies inside several others is shown with just one of them. | |
-| A refusal to make a puzzle always has a reason, and never wrongly says that a word is too long or lies inside another. With `--split`, one listed word inside another is never the reason. | That the other reasons are right, such as a message that won't fit. |
+| A refusal to make a puzzle always has a reason, and never wrongly says that a word is too long or lies inside another. It only says that the message spells a word if the message's own letters hold that word, forwards or backwards. With `--split`, one listed word inside another is never the reason. | That the other reasons are right, such as a message that won't fit. |
 | When the search for one grid finds no room for some words, it lists just those. They may still fit in an arrangement that wasn't tried. | That this list reaches the refusal. |
 | Every entry of a list becomes a word, unless it's blank, another word has the same capitals, or the list is refused. | Telling a repeat from a different word with the same capitals, such as Maße and Masse. |
 | With `--no-accents`, listed and banned words lose their accents for the grid. The spelling that's kept for the word list is still your entry in capitals. | That those capitals keep their accents. Which letters count as an accented A to Z, and what each becomes. Dropping an accent that Unicode can't join to its letter, as in Ẹ́. |
@@ -97,4 +97,4 @@ The checks are proved to catch any puzzle that breaks these rules. If a check ev
 - On short lists, the number of grids, and how even any two of them are, is compared with trying every way to share the words. With `--size`, that's done for grids of one row.
 - test/solve.py solves the built program's puzzles by itself, and compares its answers with the key. It takes accents off by Python's Unicode tables, and tries every capital that they can take apart.
 
-The search isn't exhaustive. In a very tight grid, another `--seed` may fit a word that this one didn't, or need a grid fewer. If a message is refused for spelling one of your words, a narrower `--size` or more directions may break it up.
+The search isn't exhaustive. In a very tight grid, another `--seed` may fit a word that this one didn't, or need a grid fewer. Without `--size`, each larger square up to 15x15 is tried before a message is refused, which can take several seconds, unless it spells a word of one letter. If yours is, reword it. If it spells one of your words, a narrower `--size` or more directions may also break it up.

@@ -104,10 +104,13 @@ pub spec fn is_chain(positions: [Size], listed: [Word]) -> Bool {
 fn are_nested(a: Word, b: Word) -> Bool {
   claim result == (lies_inside(a, b) or lies_inside(b, a))
 
-  has_run(b.letters, a.letters)
-    or has_run(b.letters, a.letters.reversed())
-    or has_run(a.letters, b.letters)
-    or has_run(a.letters, b.letters.reversed())
+  is_inside(a, b) or is_inside(b, a)
+}
+
+pub fn is_inside(inner: Word, outer: Word) -> Bool {
+  claim result == lies_inside(inner, outer)
+
+  has_run(outer.letters, inner.letters) or has_run(outer.letters, inner.letters.reversed())
 }
 
 // Returns the position of a word that holds `inner`, other than the one at `skipped`.

@@ -98,6 +98,10 @@ fn Search.each_alone(self, edit rng: Rng) -> List<Part> {
     parts.push(part)
   }
 
+  if problems.any(problem => problem is :message_spells(_)) {
+    problems.retain(problem => problem is not :message_unplaced)
+  }
+
   if not problems.is_empty() { fail Impossible { problems } }
   parts
 }

@@ -13,6 +13,7 @@ import ./words { Word, is_plain }
 
 const byte_order_mark = "\u{feff}"
 const split_hint = "try --split, which shares the words among several grids"
+const reword_hint = "try rewording the message"
 
 // Puzzles are only printed or drawn if they keep the rules for the lists that were read.
 claim before printout.text(parts, request) {
@@ -286,6 +287,7 @@ fn run(options: Options) {
   parts = splitter.make(request, options.size?.shape, options.seed, options.split) catch e {
     // Each is only said once.
     var reasons = Set.of(e.problems.map(problem => problem.text())).keys()
+    if e.problems.any(problem => problem.is_message_clash()) { reasons.push(reword_hint) }
     if not options.split
         and e.problems.any(problem => problem is :nested_word(_) | :crowded_out(_, _)) {
       reasons.push(split_hint)

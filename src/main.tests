@@ -443,7 +443,7 @@ test "a banned word is kept out of a grid without accents, whichever of them had
       "the banned word BÊTE lies inside BETEL",
     ])
     expect run_command("--no-accents -b rude -s 11x1 -m 'Bete, bete'", input: "ski")
-      == refused(1, ["the message spells BÊTE in every arrangement that was tried"])
+      == refused(1, ["the message spells BÊTE in every arrangement that was tried", reword_hint])
   })
 }
 
@@ -477,9 +477,10 @@ test "whole families change places, in grids with no square to spare" with scena
   })
 }
 
+// With seed 2, the first search of every square gets stuck.
 test "with no size, a message that fits a larger square gets its puzzle" with scenarios {
   with_tool(() => {
-    command = "-m 'Well done, see you next week' --seed {each(0, 1)}"
+    command = "-m 'Well done, see you next week' --seed {each(0, 1, 2)}"
     expect word_counts(run_command(command, input: "no, go, so, me, we, be")) == [6]
   })
 }

@@ -13,6 +13,13 @@ import ./words { Word }
 
 const max_retries = 2
 
+// Without a size, every square up to this one is tried before a message is refused.
+const roomy_side = 15
+
+// A search can get stuck on a clash with the message, which many quick ones are likelier to avoid.
+const quick_passes = 30
+const quick_tries_per_puzzle = 100
+
 pub type Problem =
   | nested_word(Nesting)
   | nested_ban(Nesting)
@@ -20,6 +27,7 @@ pub type Problem =
   | crowded_out(Word, Shape)
   | message_too_long(lacking_squares: Int, Shape)
   | message_spells(Word)
+  | message_unplaced
   | unfillable
 
 pub data Impossible { problems: List<Problem> }
@@ -36,9 +44,13 @@ pub fn Problem.text(self) -> Text {
     :message_too_long(lacking_squares, shape) => "the message won't fit: the {shape.text()} grid is {lacking_squares.with_noun("square", "squares")} short"
     :message_spells(word) =>
       "the message spells {word.spelling} in every arrangement that was tried"
+    :message_unplaced => "the message couldn't be placed in any arrangement that was tried"
     :unfillable => "no way was found to fill the gaps without spelling a listed or banned word"
   }
 }
+
+// Whether the message had room, but always made a listed or a banned word read.
+pub fn Problem.is_message_clash(self) -> Bool { self is :message_spells(_) | :message_unplaced }
 
 // With no shape, this chooses a square that suits the words. A seed always gives the same puzzle.
 pub fn make(
@@ -67,7 +79,7 @@ pub fn make(
   var rng = random.new(seed)
   puzzle = match shape {
     some(chosen) => make_in(chosen, request, everything, effort, edit rng).puzzle
-    none => make_in_any_square(request, [everything], effort, edit rng)[0].puzzle
+    none => make_in_any_square(request, [everything], effort, rng)[0].puzzle
   }
 
   if not puzzle.is_valid(request) { panic("the search made a puzzle that breaks the rules") }
@@ -167,10 +179,52 @@ pub fn evident_problems(request: Request, shape: Shape?) -> List<Problem> {
   problems
 }
 
-// Words that have no conflicts fit in a large enough square, since they needn't touch. But a clash
-// with the message may be there at any size, so that gets only a few more tries. All the groups get
-// the same size.
+// All the groups get the same size.
 pub fn make_in_any_square(
+  request: Request,
+  groups: [List<Size>],
+  effort: Int,
+  rng: Rng,
+) -> List<Part> {
+  claim if fails Impossible(e) { are_from_search(e.problems, request) }
+
+  var first = 1
+  for group in groups { first = max(first, first_side(request.only(group))) }
+  var numbers = copy rng
+  make_in_growing_square(first, request, groups, effort, edit numbers) catch e {
+    // No square can break up a word of one letter.
+    is_hopeless =
+      e.problems.any(problem => problem is :message_spells(word) and word.letters.size == 1)
+    if request.message is none or is_hopeless { fail e }
+
+    // Each width puts other letters of the message above each other, so any of them may work.
+    var refusal = e
+    for side in first..=roomy_side {
+      numbers = rng  // This makes the same search as --size would.
+      return make_in_square(side, request, groups, effort, edit numbers) catch later {
+        // A larger square has fewer accidents, so its reason is likelier to be the real one.
+        if later.problems.all(problem => problem.is_message_clash()) { refusal = later }
+        continue
+      }
+    }
+
+    quick_effort = effort / quick_tries_per_puzzle
+    for _ in 0..quick_passes {
+      for side in first..=roomy_side {
+        return make_in_square(side, request, groups, quick_effort, edit numbers) catch _ {
+          continue
+        }
+      }
+    }
+
+    fail refusal
+  }
+}
+
+// Words that have no conflicts fit in a large enough square, since they needn't touch. But a clash
+// with the message may be there at any size, so that gets only a few more tries.
+fn make_in_growing_square(
+  first: Int,
   request: Request,
   groups: [List<Size>],
   effort: Int,
@@ -178,11 +232,9 @@ pub fn make_in_any_square(
 ) -> List<Part> {
   claim if fails Impossible(e) { are_from_search(e.problems, request) }
 
-  var side = 1, retries_left = max_retries
-  for group in groups { side = max(side, first_side(request.only(group))) }
+  var side = first, retries_left = max_retries
   loop {
-    shape = Shape { width: side, height: side }
-    return groups.map(group => make_in(shape, request, group, effort, edit rng)) catch e {
+    return make_in_square(side, request, groups, effort, edit rng) catch e {
       if not e.problems.all(problem => problem is :crowded_out(_, _) | :message_too_long(_, _)) {
         if retries_left == 0 { fail e }
         retries_left -= 1
@@ -192,6 +244,19 @@ pub fn make_in_any_square(
       continue
     }
   }
+}
+
+fn make_in_square(
+  side: Int,
+  request: Request,
+  groups: [List<Size>],
+  effort: Int,
+  edit rng: Rng,
+) -> List<Part> {
+  claim if fails Impossible(e) { are_from_search(e.problems, request) }
+
+  shape = Shape { width: side, height: side }
+  groups.map(group => make_in(shape, request, group, effort, edit rng))
 }
 
 // Five squares for every four letters leaves about half of the grid for filler once words cross.
@@ -259,12 +324,19 @@ fn remaining_problems(edit board: Board) -> List<Problem> {
 
   fit = board.try_message()
   if fit.lacking_squares > 0 { return [:message_too_long(fit.lacking_squares, shape)] }
+  if fit.clashes.is_empty() { return [] }
+
+  // A word can also read down the message's rows, or take some of its letters from an answer.
   for entry in fit.clashes {
-    _ = problems.push_unique(:message_spells(match entry {
-      :listed(word) => board.request.words[word]
-      :banned(word) => board.request.banned[word]
-    }))
+    word = match entry {
+      :listed(at) => board.request.words[at]
+      :banned(at) => board.request.banned[at]
+    }
+
+    if board.request.message is some(message) and conflicts.is_inside(word, message) {
+      _ = problems.push_unique(:message_spells(word))
+    }
   }
 
-  problems
+  if problems.is_empty() { [:message_unplaced] } else { problems }
 }

@@ -208,3 +208,12 @@ test "four families of five go ten and ten" {
   parts = make(request_for(list), shape, 1, may_split: true, effort: 20_000)
   expect parts.map(part => part.positions.size) == [10, 10]
 }
+
+// Wherever NO goes in four squares, the message's O is next to its N.
+test "a message is only called unplaced if no grid has a word to name" {
+  shape = Shape { width: 2, height: 2 }
+  expect reasons_for(request_for("no, go", message: "oh"), shape)
+    == [Problem.message_unplaced.text()]
+  expect reasons_for(request_for("no, ho", message: "oh"), shape)
+    == ["the message spells HO in every arrangement that was tried"]
+}
