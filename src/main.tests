@@ -509,3 +509,27 @@ test "a word that the message holds is named, with a hint to reword it" with sce
     ])
   })
 }
+
+test "an emoji of several characters takes no blank, and is shown whole" with scenarios {
+  with_tool(() => {
+    write_file("banned.txt", "iw\nis\n")
+    (first, second) = each(("❤\u{fe0f}", "👩\u{200d}🏫"), ("☀\u{fe0f}", "👍🏽"))
+    expect run_command(
+      "-d right -s 5x1 -b banned.txt -m 'Hi {first} {second}' -o sheet.svg -k key.svg",
+      input: "was\n",
+    ).stdout
+      == row_printed("W A S H I", "WAS") + "{printout.message_hint}\n_ _   {first}   {second}\n"
+    for name in ["sheet.svg", "key.svg"] {
+      expect read_file(name) is some(svg)
+        and svg.contains(">{first}<")
+        and svg.contains(">{second}<")
+    }
+  })
+}
+
+test "a digit is refused even as an emoji" with scenarios {
+  with_tool(() => {
+    expect run_command("-m 'Class 1\u{fe0f}\u{20e3}'", input: "cat, dog\n")
+      == refused(2, ["the message has to be spelled in letters, with no digits"])
+  })
+}
