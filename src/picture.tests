@@ -3,7 +3,7 @@ import ./puzzle { Puzzle }
 import ./sharing
 import ./samples { grid_of, request_for, spot }
 import ./viewer { Mark, View }
-import ./words { parse_message }
+import ./words { Accents, parse_message }
 
 const sample_request = request_for("it's, to", message: "<Qq>")
 
@@ -345,4 +345,52 @@ test columns_for {
   4, 10, 10 => 2
   6, 10, 10 => 2
   12, 6, 6  => 3
+}
+
+// Returns every emoji but the digits in each form that Unicode builds: as a picture or as text,
+// with a skin tone, joined to another, as a keycap, and as a flag.
+fn emoji_sequences() -> List<Text> {
+  var found: List<Text> = ["🇫🇷", "🏴\u{e0067}\u{e0062}\u{e0077}\u{e006c}\u{e0073}\u{e007f}"]
+  skin_tones = chars_with("Emoji_Modifier")  // These belong to whatever comes before them.
+  for c in chars_with("Emoji").filter(c => not c.is_digit() and not skin_tones.has(c)) {
+    found += ["{c}\u{fe0f}", "{c}\u{fe0e}", "{c}\u{fe0f}\u{20e3}"]
+  }
+
+  for c in chars_with("Emoji_Modifier_Base") {
+    found += ["{c}🏽", "{c}\u{200d}🏫", "{c}🏿\u{200d}♀\u{fe0f}\u{200d}➡\u{fe0f}"]
+  }
+
+  found
+}
+
+fn chars_with(property: Str) -> List<Char> {
+  ranges = unicode.property_ranges(property) else panic("Unicode has this property")
+  var found = List<Char>()
+  for range in ranges.chunks(2) {
+    for code in range[0]..=range[1] {
+      found.push(Char.of(u32(code)) else panic("it's a character"))
+    }
+  }
+
+  found
+}
+
+fn everything_shown(message: Str, accents: Accents) -> List<Text> {
+  request = request_for("it's, to", message: message, accents: accents)
+  [
+    Text.from_chars(request.message_letters()),
+    printout.text([Part { positions: [0, 1], puzzle: sample }], request),
+    lone_sheet(sample.grid, request),
+    lone_key(sample, request),
+  ]
+}
+
+test "every emoji is treated as a smiley is, in the grid, the printout and both pictures" {
+  accents = each(Accents.all)
+  message = "😀q😀😀 q 😀!"
+  with_smiley = everything_shown(message, accents)
+  for emoji in emoji_sequences() {
+    expect everything_shown(message.replace("😀", emoji), accents)
+      == with_smiley.map(shown => shown.replace("😀", emoji))
+  }
 }
