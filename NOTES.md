@@ -29,6 +29,7 @@
 - Lists are UTF-8, with or without a byte-order mark.
 - A word that's listed twice is hidden once. Two spellings of the same letters, such as ITS and IT'S, lie inside each other. So do two words with the same capitals, such as Maße and Masse.
 - A message may have any punctuation, but no digits. Pupils see a blank for each of its letters, so they know where it ends. An underscore counts as a space.
+- An emoji in the message takes no square and no blank, and is shown whole, however many characters it has. That includes flags. A digit on a keycap, such as 1️⃣, is refused as a digit.
 - A message may hold a listed or a banned word if the answers can break it up in the grid. Otherwise that word is named. A message that's too long for the grid is refused, and never cut short.
 - A message holds a word if its letters, without spaces or punctuation, have that word in a row, forwards or backwards. If only other words were in the way, the refusal says that the message couldn't be placed. Both refusals end with a line that suggests rewording it.
 - Without `--size`, a message is only refused after every square has been tried, from the one that suits the words up to 15x15. At least two larger than the first are tried, even beyond 15. The other squares are skipped if it spells a word of one letter, which none could break up.

@@ -15,7 +15,7 @@ Open the pictures in a browser to print them. They replace older pictures of the
 | `WORDS` | The spelling list, one word to a line or with commas. Without it, standard input is read. |
 | `-d`, `--directions` | Any of `right`, `down`, `left`, `up`, `down-right`, `up-right`, `down-left` and `up-left`, or `all`. The default is `right,down,down-right`. |
 | `-b`, `--banned` | A file of words to keep out, separated by lines, commas or spaces. It can be repeated. |
-| `-m`, `--message` | What the first leftover letters spell, from the top left. |
+| `-m`, `--message` | What the first leftover letters spell, from the top left. It may have punctuation and emoji, which take no square, but no digits. |
 | `-s`, `--size` | `15`, or `15x10` for 15 across and 10 down. The default is a square that suits the words. |
 | `--split` | Shares the words among several grids if one won't do. |
 | `--no-accents` | Puts plain A to Z in the grid, and keeps the accents in the word list. |

@@ -27,31 +27,61 @@ pub fn parse_banned_list(text: Str, accents: Accents = :kept) -> List<Word> {
   parse_entries(unicode.split_where(text, c => c == ',' or c.is_space()), accents)
 }
 
-// A message may have any punctuation, which stays out of the grid. A blank message is no message.
+// A message may have any punctuation or emoji, which stay out of the grid. A blank message is no
+// message.
 pub fn parse_message(text: Str, accents: Accents = :kept) -> Word? {
   if tidy(text).is_empty() { return none }
 
   // An underscore becomes a space, since pupils would take it for one of the message's blanks.
   pieces = unicode.split_where(text, c => unicode.category(c) is :connector_punctuation)
-  parse(capitalize(pieces.join(" ")), accents, c => c == ' ' or unicode.is_punctuation_or_symbol(c))
+  spelling = capitalize(pieces.join(" "))
+  without_emoji = glyphs(spelling).filter(glyph => not is_emoji(glyph)).join("")
+  message = parse(without_emoji, accents, c => c == ' ' or unicode.is_punctuation_or_symbol(c))
     else fail NotWords { entries: [text] }
+  Word { spelling, letters: message.letters }
 }
 
-// Cuts text into its characters, but keeps each mark with the one before it.
+// Cuts text into its characters, but keeps an emoji whole, and each mark with the one before it.
+// Any other grapheme may have several letters, which each need a square and a blank.
 pub fn glyphs(text: Str) -> List<Text> {
   var found = List<Text>()
-  for c in text.chars {
-    if is_mark(c) and edit found.last() is some(glyph) {
-      glyph.push_char(c)
-    } else {
-      found.push(Text.from_chars([c]))
+  for grapheme in unicode.graphemes(text) {
+    if is_emoji(grapheme) {
+      found.push(grapheme)
+      continue
+    }
+
+    for c in grapheme.chars {
+      if is_mark(c) and edit found.last() is some(glyph) {
+        glyph.push_char(c)
+      } else {
+        found.push(Text.from_chars([c]))
+      }
     }
   }
 
   found
 }
 
-pub fn has_letter(glyph: Str) -> Bool { glyph.char_list().any(c => unicode.is_letter(c)) }
+pub fn has_letter(glyph: Str) -> Bool {
+  not is_emoji(glyph) and glyph.char_list().any(c => unicode.is_letter(c))
+}
+
+// Any symbol counts, with whatever styles it or joins it to others. ℹ is the one letter that's also
+// an emoji, if it's styled as one.
+fn is_emoji(grapheme: Str) -> Bool {
+  chars = grapheme.char_list()
+  (unicode.is_punctuation_or_symbol(chars[0]) or (chars[0] == 'ℹ' and chars.size > 1))
+    and chars[1..].all(c => unicode.is_punctuation_or_symbol(c) or is_emoji_part(c))
+}
+
+table is_emoji_part(c: Char) -> Bool {
+  '\u{fe0e}' or '\u{fe0f}'  => true  // These ask for a plain or a colored picture.
+  '\u{200d}'                => true  // This joins two pictures into one.
+  '\u{20e3}'                => true  // This makes a keycap.
+  '\u{e0020}'..='\u{e007f}' => true  // These name a region's flag.
+  else                      => false
+}
 
 fn parse_entries(entries: [Str], accents: Accents) -> List<Word> {
   // No entry is dropped in silence: unless it's blank, it becomes a word or the list is refused.

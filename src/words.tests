@@ -128,7 +128,15 @@ test "a mark that isn't on one of A to Z is still refused" {
   expect parse_message(typed, :dropped) fails NotWords { .. }
 }
 
-expect glyphs("G\u{303}\u{301}É 👍🏽") == ["G\u{303}\u{301}", "É", " ", "👍", "🏽"]
+expect glyphs("G\u{303}\u{301}É 👍🏽") == ["G\u{303}\u{301}", "É", " ", "👍🏽"]
+
+// In Thai, these two letters are one grapheme.
+expect glyphs("ทำ") == ["ท", "ำ"]
+
+test "what styles or joins an emoji doesn't make one of a digit or a letter" {
+  typed = each("a {each(0..10)}\u{fe0f}\u{20e3}", "a 1\u{20e3}", "a ❤\u{200d}1", "a\u{200d}b")
+  expect parse_message(typed, each(Accents.all)) fails NotWords { .. }
+}
 
 expect spellings(parse_spelling_list("côte, côté, cote, Côte", :dropped))
   == ["CÔTE", "CÔTÉ", "COTE"]
