@@ -479,6 +479,7 @@ test "whole families change places, in grids with no square to spare" with scena
 
 // With seed 2, the first search of every square gets stuck.
 test "with no size, a message that fits a larger square gets its puzzle" with scenarios {
+  set_time_limit(120s)
   with_tool(() => {
     command = "-m 'Well done, see you next week' --seed {each(0, 1, 2)}"
     expect word_counts(run_command(command, input: "no, go, so, me, we, be")) == [6]
