@@ -534,3 +534,14 @@ test "a digit is refused even as an emoji" with scenarios {
       == refused(2, ["the message has to be spelled in letters, with no digits"])
   })
 }
+
+test "every word that holds a ban is named, in the list's order" with scenarios {
+  with_tool(() => {
+    write_file("banned.txt", "hell\n")
+    expect run_command("-b banned.txt {each("", "--split")}", input: "shell, hello, cat\n")
+      == refused(1, [
+        "the banned word HELL lies inside SHELL",
+        "the banned word HELL lies inside HELLO",
+      ])
+  })
+}
