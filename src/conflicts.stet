@@ -42,9 +42,7 @@ pub fn nested_bans(banned: [Word], listed: [Word]) -> List<Nesting> {
   claim every nesting in result { banned.has(nesting.inner) and listed.has(nesting.outer) }
   claim every inner in banned {
     every outer in listed {
-      if lies_inside(inner, outer) {
-        any nesting in result { nesting.inner == inner }
-      }
+      if lies_inside(inner, outer) { result.has(Nesting { inner, outer }) }
     }
   }
 

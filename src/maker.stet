@@ -116,9 +116,7 @@ spec fn names_nested_words(problems: [Problem], request: Request) -> Bool {
 spec fn names_nested_bans(problems: [Problem], request: Request) -> Bool {
   every inner in request.banned {
     every outer in request.words {
-      if lies_inside(inner, outer) {
-        any problem in problems { problem is :nested_ban(nesting) and nesting.inner == inner }
-      }
+      if lies_inside(inner, outer) { problems.has(:nested_ban(Nesting { inner, outer })) }
     }
   }
 }
