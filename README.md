@@ -83,7 +83,7 @@ The checks are proved to catch any puzzle that breaks these rules. If a check ev
 | What's proved | What's only tested |
 |-|-|
 | The printout, the sheet and the key are made from the same checked puzzles, in the same order. Without `--split` there's one grid, which has every word. | That each grid is full and of the size that you chose, and which way each direction's name points. With `--split`, how even the grids are, their order, and how few there are with `--size`. |
-| No puzzle is made if a banned word lies inside a listed one, forwards or backwards, or a word is too long for `--size`. Without `--split`, the same goes for a listed word inside another. Every such word is reported, though a word that lies inside several others is shown with just one of them. | |
+| No puzzle is made if a banned word lies inside a listed one, forwards or backwards, or a word is too long for `--size`. Without `--split`, the same goes for a listed word inside another. Every such word is reported. A ban is shown with every listed word that holds it, though a listed word that lies inside several others is shown with just one of them. | The order that they're reported in. |
 | A refusal to make a puzzle always has a reason, and never wrongly says that a word is too long or lies inside another. It only says that the message spells a word if the message's own letters hold that word, forwards or backwards. With `--split`, one listed word inside another is never the reason. | That the other reasons are right, such as a message that won't fit. |
 | When the search for one grid finds no room for some words, it lists just those. They may still fit in an arrangement that wasn't tried. | That this list reaches the refusal. |
 | Every entry of a list becomes a word, unless it's blank, another word has the same capitals, or the list is refused. | Telling a repeat from a different word with the same capitals, such as Maße and Masse. |

@@ -36,7 +36,7 @@ pub fn nested_words(listed: [Word]) -> List<Nesting> {
   found
 }
 
-// Returns each banned word that lies inside a listed word, forwards or backwards.
+// Returns each banned word with every listed word that it lies inside, forwards or backwards.
 pub fn nested_bans(banned: [Word], listed: [Word]) -> List<Nesting> {
   claim every nesting in result { lies_inside(nesting.inner, nesting.outer) }
   claim every nesting in result { banned.has(nesting.inner) and listed.has(nesting.outer) }
@@ -48,8 +48,11 @@ pub fn nested_bans(banned: [Word], listed: [Word]) -> List<Nesting> {
 
   var found = List<Nesting>()
   for inner in banned {
-    if find_outer(inner, listed, none) is some(outer) {
-      found.push(Nesting { inner, outer: listed[outer] })
+    backwards = inner.letters.reversed()
+    for outer in listed {
+      if has_run(outer.letters, inner.letters) or has_run(outer.letters, backwards) {
+        found.push(Nesting { inner, outer })
+      }
     }
   }
 
@@ -112,7 +115,7 @@ pub fn is_inside(inner: Word, outer: Word) -> Bool {
 }
 
 // Returns the position of a word that holds `inner`, other than the one at `skipped`.
-fn find_outer(inner: Word, listed: [Word], skipped: Int?) -> Size? {
+fn find_outer(inner: Word, listed: [Word], skipped: Int) -> Size? {
   claim if result is some(at) {
     at < listed.size and at != skipped and lies_inside(inner, listed[at])
   }
