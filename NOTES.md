@@ -1,7 +1,7 @@
 # Notes
 
 ## Open questions about the spec
-- **With `--no-accents`, do banned words lose their accents too?** We assume so, since a pupil would read a banned BÊTE in the squares B E T E. The price is that a ban on COÑO then refuses CONOCER, just as a ban on ANO refuses AÑO.
+- **Should a tab still separate spelling words?** The ticket on five faults says that only lines and commas do, but a tab always has too. We assume that it stays, since a row pasted from a spreadsheet would otherwise become one long word.
 
 ## Rules that must always hold
 1. Each of my words is shown under exactly one grid, is in that grid exactly once, and runs in a direction that I allowed. A palindrome counts once.
@@ -53,5 +53,6 @@ With `--split`:
 With `--no-accents`:
 - A letter that Unicode takes apart into one of A to Z and marks goes in the grid as that plain letter. Every other letter is treated as it is without the option.
 - That includes a letter that has no single character as a capital, such as Ẹ́ or J̌, which is refused without the option. In a message it gets one blank.
+- Banned words lose their accents too, so a ban on COÑO refuses CONOCER.
 - Rules 1, 2, 4 and 7 go by the letters in the grid. So CÔTE and CÔTÉ are two words that lie inside each other, and never one word that's listed twice.
 - The word list, the message on the key and any word that a refusal names keep their accents.

@@ -23,6 +23,8 @@ Open the pictures in a browser to print them. They replace older pictures of the
 | `-k`, `--key` | Where to save the key, which circles every answer and highlights the message. |
 | `--seed` | The same command always makes the same puzzle. Give another number for a new one. |
 
+Only lines and commas separate spelling words, and a tab counts as a comma. So `cat dog` is one word, and `a. cat` hides ACAT. A period doesn't separate banned words, so `darn.heck` bans neither. Only `-b` adds up when it's repeated: `-d right -d down` runs only down.
+
 If the list can't be made into a puzzle, the words in the way are named and nothing is saved:
 
     $ echo "star, rat, shell, caterpillar" | out/wordsearch -s 8 -b examples/banned.txt
