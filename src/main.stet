@@ -194,6 +194,7 @@ fn save_around(outer: Output, inner: Output) -> Bool {
     path == outer.path and last is_replaceable(outer.path) returned true
   }
 
+  claim before file_changes.Writer.add(_, bytes) { bytes == outer.svg.bytes }
   claim never uses files except [
     files.read,
     file_changes.save_by_writer,
