@@ -99,4 +99,4 @@ The checks are proved to catch any puzzle that breaks these rules. If a check ev
 - On short lists, the number of grids, and how even any two of them are, is compared with trying every way to share the words. With `--size`, that's done for grids of one row.
 - test/solve.py solves the built program's puzzles by itself, and compares its answers with the key. It takes accents off by Python's Unicode tables, and tries every capital that they can take apart.
 
-The search isn't exhaustive. In a very tight grid, another `--seed` may fit a word that this one didn't, or need a grid fewer. Without `--size`, each larger square up to 15x15 is tried before a message is refused, which can take several seconds, unless it spells a word of one letter. If yours is, reword it. If it spells one of your words, a narrower `--size` or more directions may also break it up.
+The search isn't exhaustive. In a very tight grid, another `--seed` may fit a word that this one didn't, or need a grid fewer. Without `--size`, each larger square up to 15x15 is tried before a message is refused, which can take ten seconds or so. If yours is refused, reword it. If it spells one of your words, a narrower `--size` or more directions may also break it up. Nothing can break up a word of one letter, so a message that has one is refused without trying every square.
