@@ -12,8 +12,8 @@ import ./splitter { all_keep_the_rules }
 import ./words { Word, is_plain }
 
 const byte_order_mark = "\u{feff}"
-const split_hint = "try --split, which shares the words among several grids"
-const reword_hint = "try rewording the message"
+pub const split_hint = "try --split, which shares the words among several grids"
+pub const reword_hint = "try rewording the message"
 
 // Puzzles are only printed or drawn if they keep the rules for the lists that were read.
 claim before printout.text(parts, request) {
