@@ -45,6 +45,13 @@ test "a list that was saved on Windows reads the same" with scenarios {
   })
 }
 
+test "a word that's listed twice is hidden once, without its hyphen" with scenarios {
+  with_tool(() => {
+    expect run_command("-d up -s 1x6", input: "\u{feff}t-shirt\r\nT-Shirt\r\n").stdout
+      == "T\nR\nI\nH\nS\nT\n\nT-SHIRT\n\nWords run up.\n"
+  })
+}
+
 // The size, the directions and the seed
 
 test "the size and the directions are obeyed" with scenarios {
@@ -56,6 +63,13 @@ test "the size and the directions are obeyed" with scenarios {
     expect run_command("words -s 5")
       == refused(1, ["RABBIT won't fit: it's too long for the 5x5 grid"])
     expect run_command("words {each("-s 0", "-d sideways")}").exit_code == 2
+  })
+}
+
+test "only the last -d counts, here for words that a tab separates" with scenarios {
+  with_tool(() => {
+    expect run_command("-d right -d left -s 5x1", input: "cat\ttoe\n").stdout
+      == "E O T A C\n\nCAT  TOE\n\nWords run left.\n"
   })
 }
 
@@ -81,6 +95,14 @@ test "a message is hidden, or refused if it has digits" with scenarios {
     expect run_command("-s 3x2 -d right -m Yay!", input: "cat").stdout.contains("Y A Y\n")
     expect run_command("words -m 'Room 12'")
       == refused(2, ["the message has to be spelled in letters, with no digits"])
+  })
+}
+
+test "an underscore in the message counts as a space" with scenarios {
+  with_tool(() => {
+    write_file("banned.txt", "iw\nis\n")
+    expect run_command("-d right -s 5x1 -b banned.txt -m H_i", input: "was\n").stdout
+      == row_printed("W A S H I", "WAS") + "{printout.message_hint}\n_   _\n"
   })
 }
 

@@ -12,6 +12,8 @@ test "a list that can't be used is refused" with scenarios {
       == refused(2, ["a list isn't plain text: save it as UTF-8"])
     expect run_command("", input: "cat, r2d2")
       == refused(2, ["\"r2d2\" isn't a word that can be spelled in letters"])
+    expect run_command("", input: "1. cat\ndog\n")
+      == refused(2, ["\"1. cat\" isn't a word that can be spelled in letters"])
   })
 }
 
@@ -83,6 +85,15 @@ test "every word that holds a ban is named, in the list's order" with scenarios 
   })
 }
 
+test "a second banned list adds to the first" with scenarios {
+  with_tool(() => {
+    write_file("rude.txt", "darn hell\n")
+    write_file("unkind.txt", "fat\n")
+    expect run_command("-b rude.txt -b unkind.txt", input: "shell, cat\n")
+      == refused(1, ["the banned word HELL lies inside SHELL"])
+  })
+}
+
 test "a banned word is kept out if it's typed with a modifier apostrophe" with scenarios {
   with_tool(() => {
     write_file("rude", "he\u{2bc}ll")
@@ -92,6 +103,13 @@ test "a banned word is kept out if it's typed with a modifier apostrophe" with s
 }
 
 // The message
+
+test "a message that's too long is refused with the squares that it lacks" with scenarios {
+  with_tool(() => {
+    expect run_command("-s 3x2 -m Hello", input: "cat\n")
+      == refused(1, ["the message won't fit: the 3x2 grid is 2 squares short"])
+  })
+}
 
 test "a word that the message holds is named, with a hint to reword it" with scenarios {
   with_tool(() => {

@@ -87,6 +87,15 @@ test "a picture never replaces another week's list" with scenarios {
   })
 }
 
+test "a list that was spared still makes its puzzle" with scenarios {
+  with_tool(() => {
+    write_file("week1.txt", "frog\n")
+    expect run_command("-k week1.txt", input: "star, moon\n") == spared("week1.txt")
+    expect run_command("week1.txt -d right -s 4x1").stdout
+      == "F R O G\n\nFROG\n\nWords run right.\n"
+  })
+}
+
 type Animal = cat | tiger | rabbit | frog
 type Separator = line | comma | number
 
