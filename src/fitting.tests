@@ -1,18 +1,5 @@
-import ./samples { Compound, evener_pairs, expect_shared, list_of_compounds, request_for }
-
-// No two of these words share a letter, so a row takes just those whose lengths add up to fit.
-fn list_with(lengths: [Int]) -> Text {
-  var words = List<Text>(), next = 0x4e00
-  for length in lengths {
-    words.push(
-      Text.from_chars(
-        List.filled_by(length, i => Char.of(u32(next + i)) else panic("it's a letter"))
-      )
-    )
-    next += length
-  }
-
-  words.join(",")
+import ./samples {
+  Compound, evener_pairs, expect_shared, list_of_compounds, list_of_lengths, request_for,
 }
 
 // Returns how many words each row has, from the fewest to the most.
@@ -65,16 +52,16 @@ test "words take as few rows, and as even ones, as trying everything" (
 ) {
   message = if has_message { "hi" } else { "" }
   widths = lengths.map(length => Int(length))
-  sizes = row_sizes(list_with(widths), 8 + message.size, message, seed)
+  sizes = row_sizes(list_of_lengths(widths), 8 + message.size, message, seed)
   expect (sizes.size, sizes.sum(size => size * size)) == best_rows(widths, 8)
 }
 
 // No one word can move between these rows if the long ones are together.
-expect row_sizes(list_with([6, 2, 6, 2, 2, 2, 2, 2]), 12, seed: each(1..6)) == [4, 4]
-expect row_sizes(list_with([8, 2, 2, 2, 2]), 8) == [1, 4]
+expect row_sizes(list_of_lengths([6, 2, 6, 2, 2, 2, 2, 2]), 12, seed: each(1..6)) == [4, 4]
+expect row_sizes(list_of_lengths([8, 2, 2, 2, 2]), 8) == [1, 4]
 
 // Giving each word the first row with room, from the longest down, would need a fourth.
-expect row_sizes(list_with([5, 5, 4, 4, 3, 3, 3, 3]), 10) == [2, 3, 3]
+expect row_sizes(list_of_lengths([5, 5, 4, 4, 3, 3, 3, 3]), 10) == [2, 3, 3]
 
 // AT's row has to take all that CAT, HAT and BAT leave no room for.
 expect row_sizes("cat, hat, bat, at, mow, fig", 9) == [3, 3]
@@ -82,11 +69,11 @@ expect row_sizes("cat, hat, bat, at, mow, fig", 9) == [3, 3]
 // The last rows to go hold two short words, and many emptier rows have no room for those to move.
 test "short words are parted to fill the room beside long ones" {
   lengths = [3, 6, 7, 4].flat_map(length => List.filled(40, length))
-  expect row_sizes(list_with(lengths), 10, effort: packing.usual_effort).size == 80
+  expect row_sizes(list_of_lengths(lengths), 10, effort: packing.usual_effort).size == 80
 }
 
 test "a sharing that leaves no square over is found" {
-  list = list_with([2, 4, 5, 2, 3, 3, 5, 3, 9])
+  list = list_of_lengths([2, 4, 5, 2, 3, 3, 5, 3, 9])
   expect row_sizes(list, 9, seed: each(1..4), effort: packing.usual_effort) == [1, 2, 3, 3]
 }
 

@@ -10,16 +10,15 @@ pub fn refused(exit_code: u8, reasons: [Str]) -> CommandResult {
   CommandResult { exit_code, stderr: reasons.map(reason => "wordsearch: {reason}\n").join("") }
 }
 
-fn row_printed(row: Str, list: Str) -> Text { "{row}\n\n{list}\n\nWords run right.\n" }
-
 // What's printed for grids of one row, each given as that row and its word list.
 fn rows_printed(puzzles: [(Str, Str)]) -> Text {
-  List
-    .filled_by(
-      puzzles.size,
-      i => "Puzzle {i + 1} of {puzzles.size}\n\n{puzzles[i].0}\n\n{puzzles[i].1}\n\nWords run right.\n",
-    )
-    .join("\n")
+  var texts = List<Text>()
+  for i, (row, list) in puzzles {
+    label = if puzzles.size == 1 { "" } else { "Puzzle {i + 1} of {puzzles.size}\n\n" }
+    texts.push("{label}{row}\n\n{list}\n\nWords run right.\n")
+  }
+
+  texts.join("\n")
 }
 
 // Returns how many words each grid has, by the summaries on standard error.
@@ -102,7 +101,7 @@ test "an underscore in the message counts as a space" with scenarios {
   with_tool(() => {
     write_file("banned.txt", "iw\nis\n")
     expect run_command("-d right -s 5x1 -b banned.txt -m H_i", input: "was\n").stdout
-      == row_printed("W A S H I", "WAS") + "{printout.message_hint}\n_   _\n"
+      == rows_printed([("W A S H I", "WAS")]) + "{printout.message_hint}\n_   _\n"
   })
 }
 
@@ -130,7 +129,8 @@ test "an emoji of several characters takes no blank, and is shown whole" with sc
       "-d right -s 5x1 -b banned.txt -m 'Hi {first} {second}' -o sheet.svg -k key.svg",
       input: "was\n",
     ).stdout
-      == row_printed("W A S H I", "WAS") + "{printout.message_hint}\n_ _   {first}   {second}\n"
+      == rows_printed([("W A S H I", "WAS")])
+        + "{printout.message_hint}\n_ _   {first}   {second}\n"
     for name in ["sheet.svg", "key.svg"] {
       expect read_file(name) is some(svg)
         and svg.contains(">{first}<")
@@ -227,7 +227,7 @@ test "accents stay out of the grid if asked, and stay in the word list" with sce
     write_file("list.txt", "leçon\n")
     expect run_command("list.txt --no-accents -d right -s 5x1 -o sheet.svg -k key.svg")
       == CommandResult {
-        stdout: row_printed("L E C O N", "LEÇON"),
+        stdout: rows_printed([("L E C O N", "LEÇON")]),
         stderr: "1 word with 0 crossings, 5x1\n",
       }
 
@@ -239,16 +239,16 @@ test "accents stay out of the grid if asked, and stay in the word list" with sce
     }
 
     expect run_command("-d right -s 5x1", input: "leçon\n").stdout
-      == row_printed("L E Ç O N", "LEÇON")
+      == rows_printed([("L E Ç O N", "LEÇON")])
     expect run_command("--no-accents -d right -s 4x1", input: "vie\u{323}\u{302}t\n").stdout
-      == row_printed("V I E T", "VIỆT")
+      == rows_printed([("V I E T", "VIỆT")])
   })
 }
 
 test "without accents, É shares a square with E" with scenarios {
   with_tool(() => {
     expect run_command("--no-accents -d right -s 6x1", input: "café, eau\n").stdout
-      == row_printed("C A F E A U", "CAFÉ  EAU")
+      == rows_printed([("C A F E A U", "CAFÉ  EAU")])
   })
 }
 
@@ -258,7 +258,7 @@ test "the message loses its accents in the grid, and keeps them on the key" with
     expect run_command(
       "--no-accents -d right -s 6x1 -b banned.txt -m ¡Sí! -k key.svg",
       input: "niño\n",
-    ).stdout == row_printed("S I N I N O", "NIÑO") + "{printout.message_hint}\n¡ _ _ !\n"
+    ).stdout == rows_printed([("S I N I N O", "NIÑO")]) + "{printout.message_hint}\n¡ _ _ !\n"
     expect read_file("key.svg")?.count(">Í<") == 1
   })
 }

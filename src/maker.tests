@@ -1,62 +1,50 @@
 import unicode
 import ./grid { Direction, Spot, Square }
 import ./samples {
-  Letter, Spelling, appearances, expect_rules_kept, grid_of, leftovers, list_of, request_for,
-}
-
-const slight_effort = 500
-
-fn problems_with(request: Request, width: Int, height: Int) -> List<Text> {
-  _ = make(request, Shape { width, height }, 1) catch e {
-    return e.problems.map(problem => problem.text())
-  }
-
-  []
+  Letter, Spelling, Tight, appearances, expect_rules_kept, grid_of, leftovers, list_of, reasons_for,
+  request_for, shape_of, slight_effort, without_conflicts,
 }
 
 test "whether a word is too long depends on the directions" {
-  expect problems_with(request_for("cat, giraffe", directions: [:left]), 7, 3).is_empty()
-  expect problems_with(request_for("cat, giraffe", directions: [:down, :up_left]), 7, 3)
+  expect reasons_for(request_for("cat, giraffe", directions: [:left]), shape_of(7, 3)).is_empty()
+  expect reasons_for(request_for("cat, giraffe", directions: [:down, :up_left]), shape_of(7, 3))
     == ["GIRAFFE won't fit: it's too long for the 7x3 grid"]
 }
 
 test "a word that's crowded out is named" {
-  expect problems_with(request_for("ab, cd, wxyz"), 4, 1)
+  expect reasons_for(request_for("ab, cd, wxyz"), shape_of(4, 1))
     == ["WXYZ won't fit: no room was found for it in the 4x1 grid"]
 }
 
 test "gaps that can't be filled are reported" {
   request = request_for("a", banned: "b c d e f g h i j k l m n o p q r s t u v w x y z")
-  expect problems_with(request, 1, 1).is_empty()
-  expect problems_with(request, 2, 1) == [Problem.unfillable.text()]
+  expect reasons_for(request, shape_of(1, 1)).is_empty()
+  expect reasons_for(request, shape_of(2, 1)) == [Problem.unfillable.text()]
 }
 
 test "the square grows until the words fit" {
   request = request_for("abc, def, ghi, jkl, mno", directions: [:down_right])
   expect first_side(request) == 5
-  expect make(request, none, 1).grid.shape == Shape { width: 5, height: 5 }
+  expect make(request, none, 1).grid.shape == shape_of(5, 5)
   crowded = request_for("abcd, efgh, ijkl, mnop, qrst", directions: [:down_right])
   expect first_side(crowded) == 5
-  expect make(crowded, none, 1).grid.shape == Shape { width: 6, height: 6 }
+  expect make(crowded, none, 1).grid.shape == shape_of(6, 6)
 }
 
 test "the message takes the squares that the words leave" {
-  puzzle = make(
-    request_for("cat, toe", directions: [:right, :down], message: "Good!"),
-    Shape { width: 3, height: 3 },
-    1,
-  )
+  puzzle =
+    make(request_for("cat, toe", directions: [:right, :down], message: "Good!"), shape_of(3, 3), 1)
   expect puzzle.grid == grid_of("CAT/GOO/ODE") or puzzle.grid == grid_of("CGO/AOD/TOE")
 }
 
 test "a message that can't be hidden is reported" {
-  expect problems_with(request_for("cat", message: "hello"), 3, 2)
+  expect reasons_for(request_for("cat", message: "hello"), shape_of(3, 2))
     == ["the message won't fit: the 3x2 grid is 2 squares short"]
   expect make(request_for("cat", banned: "z", message: "zoo"), none, 1) fails Impossible {
     problems: [:message_spells(_)],
   }
 
-  expect problems_with(request_for("i, cat", message: "hi"), 4, 4)
+  expect reasons_for(request_for("i, cat", message: "hi"), shape_of(4, 4))
     == ["the message spells I in every arrangement that was tried"]
 }
 
@@ -67,21 +55,9 @@ test "words are moved to break up a message that holds a listed or a banned word
     directions: [:right, :down],
     message: "Hello, frog",
   )
-  puzzle = make(request, Shape { width: 20, height: 20 }, each(1..4))
+  puzzle = make(request, shape_of(20, 20), each(1..4))
   expect leftovers(puzzle, request).starts_with("HELLOFROG")
   expect appearances(puzzle, request.words[0]) == 1 and appearances(puzzle, request.banned[0]) == 0
-}
-
-fn without_conflicts(take request: Request) -> Request {
-  while conflicts.nested_words(request.words).first() is some(nesting) {
-    request.words.retain(word => word != nesting.inner)
-  }
-
-  for nesting in conflicts.nested_bans(request.banned, request.words) {
-    request.banned.retain(word => word != nesting.inner)
-  }
-
-  request
 }
 
 test "any list without conflicts gets a puzzle that keeps the rules" (
@@ -102,9 +78,7 @@ test "any list without conflicts gets a puzzle that keeps the rules" (
 test "a decoy gives way when no letter can stand beside it" {
   banned = "bb aba d e f g h i j k l m n o p q r s t u v w x y z"
   request = request_for("abc", banned, directions: [:right])
-  expect make(request, Shape { width: 6, height: 1 }, each(0..20), slight_effort).grid
-    .gaps()
-    .is_empty()
+  expect make(request, shape_of(6, 1), each(0..20), slight_effort).grid.gaps().is_empty()
 }
 
 // Returns the squares of every unfinished word that has three letters or more and runs in an
@@ -137,7 +111,7 @@ test "the gaps of a finished puzzle are mostly decoys, and every word has one" (
     directions: [:right, :down, :up_right],
     message: each("", "Blast off!"),
   )
-  puzzle = make(request, Shape { width: 12, height: 12 }, seed, slight_effort)
+  puzzle = make(request, shape_of(12, 12), seed, slight_effort)
   var misleading = Set<Square>()
   for word in 0..request.words.size {
     squares = near_misses(puzzle, request, word)
@@ -151,7 +125,7 @@ test "the gaps of a finished puzzle are mostly decoys, and every word has one" (
 
 test "every word that's crowded out is named, and no other" {
   request = request_for("ab, cd, ef, gh, ij")
-  _ = make(request, Shape { width: 2, height: 2 }, each(1..4), slight_effort) catch e {
+  _ = make(request, shape_of(2, 2), each(1..4), slight_effort) catch e {
     named = request.words.filter(word => e.problems.any(p => p.text().starts_with(word.spelling)))
     expect named.size == 3 and e.problems.size == 3
     return
@@ -159,8 +133,6 @@ test "every word that's crowded out is named, and no other" {
 
   panic("five words don't fit in four squares")
 }
-
-type Tight = Int where 1 <= it <= 6
 
 // Here the message has the words' own letters, and the grid may be too small for any of it. The
 // maker panics if its search breaks a rule, so this also shows that the search doesn't.
@@ -195,18 +167,18 @@ test "a tight grid gives a puzzle that keeps the rules, or a reason" (
 test "the message stays as it is when the filler beside it has to change" {
   banned = "ab ac bc d e f g h i j k l m n o p q r s t u v w x y z"
   request = request_for("é", banned, message: "aaa")
-  puzzle = make(request, Shape { width: 4, height: 3 }, each(0..20), slight_effort)
+  puzzle = make(request, shape_of(4, 3), each(0..20), slight_effort)
   expect_rules_kept(puzzle, request, "AAA")
 }
 
 test "the banned word that a message spells is the one that's named" {
-  expect problems_with(request_for("cat, dog", banned: "q, z", message: "zoo"), 4, 4)
+  expect reasons_for(request_for("cat, dog", banned: "q, z", message: "zoo"), shape_of(4, 4))
     == ["the message spells Z in every arrangement that was tried"]
 }
 
 test "an answer breaks up the message, if that costs no crossing" {
   request = request_for("cat", directions: [:right], message: "Good")
-  expect make(request, Shape { width: 7, height: 1 }, each(1..5)).grid == grid_of("GOCATOD")
+  expect make(request, shape_of(7, 1), each(1..5)).grid == grid_of("GOCATOD")
 }
 
 // Short words rule out their own letters in many of the gaps, so the filler needs others.
@@ -217,7 +189,7 @@ test "a puzzle keeps to its list's alphabet, since another's letters may look th
   [a, b, c] = each("abe", "αβε", "аве", "օսլ").char_list() else panic("there are three letters")
   list = list_of(listed).replace("b", "{b}").replace("a", "{a}").replace("c", "{c}")
   request = without_conflicts(request_for(list))
-  puzzle = make(request, Shape { width: 8, height: 8 }, seed, slight_effort)
+  puzzle = make(request, shape_of(8, 8), seed, slight_effort)
   expect puzzle.grid.letters.all(letter => unicode.script(letter) == unicode.script(a))
 }
 

@@ -1,7 +1,13 @@
-// Short ways to write the values that several modules' tests need.
+// What several modules' tests need: short ways to write values, and slow models to compare with.
+import ./conflicts
 import ./grid { Direction, Grid, Shape, Spot, Square }
 import ./puzzle { Puzzle, Request }
+import ./splitter
 import ./words { Accents, Word, parse_banned_list, parse_message, parse_spelling_list }
+
+// Grids and requests
+
+pub fn shape_of(width: Int, height: Int) -> Shape { Shape { width, height } }
 
 // Rows are separated by slashes, as in "CAT/DOG".
 pub fn grid_of(picture: Str) -> Grid {
@@ -32,6 +38,23 @@ pub fn request_for(
   }
 }
 
+// Enough to find a puzzle, though not a good one.
+pub const slight_effort = 500
+
+// Returns nothing if the request gets its puzzles.
+pub fn reasons_for(request: Request, shape: Shape?, may_split: Bool = false) -> List<Text> {
+  _ = splitter.make(request, shape, 1, may_split) catch e {
+    return e.problems.map(problem => problem.text())
+  }
+
+  []
+}
+
+// Generated input
+
+// The side of a grid that may be too small for its words.
+pub type Tight = Int where 1 <= it <= 6
+
 // With three letters, accidents are common.
 pub type Letter = a | b | c
 pub type Spelling = List<Letter> where 1 <= it.size <= 6
@@ -39,6 +62,55 @@ pub type Spelling = List<Letter> where 1 <= it.size <= 6
 pub fn list_of(spellings: [Spelling]) -> Text {
   spellings.map(letters => letters.map(letter => letter.name).join("")).join(",")
 }
+
+// No two of these words share a letter, so a row takes just those whose lengths add up to fit.
+pub fn list_of_lengths(lengths: [Int]) -> Text { unrelated_words(lengths).join(",") }
+
+type PieceLength = Int where 1 <= it <= 3
+pub type Compound = List<PieceLength> where 1 <= it.size <= 4
+
+// Lists each compound and its pieces, as with CARPET, CAR and PET. No two pieces share a letter.
+pub fn list_of_compounds(compounds: [Compound]) -> Text {
+  all_pieces = unrelated_words(compounds.flat_map(lengths => lengths.map(length => Int(length))))
+  var entries = List<Text>(), used = 0
+  for lengths in compounds {
+    pieces = all_pieces[used..used + lengths.size]
+    entries += [pieces.join("")] + pieces
+    used += lengths.size
+  }
+
+  entries.join(",")
+}
+
+fn unrelated_words(lengths: [Int]) -> List<Text> {
+  var words = List<Text>(), next = 0x4e00
+  for length in lengths {
+    letters = List.filled_by(length, i => Char.of(u32(next + i)) else panic("it's a letter"))
+    words.push(Text.from_chars(letters))
+    next += length
+  }
+
+  words
+}
+
+// Drops each listed word that lies inside another, and each ban that lies inside one that's left.
+pub fn without_conflicts(take request: Request) -> Request {
+  while conflicts.nested_words(request.words).first() is some(nesting) {
+    request.words.retain(word => word != nesting.inner)
+  }
+
+  without_nested_bans(request)
+}
+
+pub fn without_nested_bans(take request: Request) -> Request {
+  for nesting in conflicts.nested_bans(request.banned, request.words) {
+    request.banned.retain(word => word != nesting.inner)
+  }
+
+  request
+}
+
+// A model of sharing words among grids
 
 // Whether either word lies inside the other. This calls none of the program's checks.
 pub fn are_nested(a: Word, b: Word) -> Bool {
@@ -104,25 +176,7 @@ pub fn expect_even(groups: [List<Size>], words: [Word]) {
   expect evener_pairs(groups, words).is_empty()
 }
 
-type PieceLength = Int where 1 <= it <= 3
-pub type Compound = List<PieceLength> where 1 <= it.size <= 4
-
-// Lists each compound and its pieces, as with CARPET, CAR and PET. No two pieces share a letter.
-pub fn list_of_compounds(compounds: [Compound]) -> Text {
-  var entries = List<Text>(), next = 0x4e00
-  for lengths in compounds {
-    var pieces = List<Text>()
-    for length in lengths {
-      letters = List.filled_by(length, i => Char.of(u32(next + i)) else panic("it's a letter"))
-      pieces.push(Text.from_chars(letters))
-      next += length
-    }
-
-    entries += [pieces.join("")] + pieces
-  }
-
-  entries.join(",")
-}
+// A model of solving a puzzle
 
 pub fn leftovers(puzzle: Puzzle, request: Request) -> Text {
   var letters = puzzle.grid.letters

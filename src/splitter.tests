@@ -1,18 +1,8 @@
 import ./grid { Direction }
 import ./puzzle { Puzzle }
 import ./samples {
-  Spelling, expect_even, expect_rules_kept, expect_shared, fewest_grids, grid_of, list_of,
-  request_for, spot,
-}
-
-const slight_effort = 500
-
-fn reasons_for(request: Request, shape: Shape?) -> List<Text> {
-  _ = make(request, shape, 1, may_split: true, effort: 50_000) catch e {
-    return e.problems.map(problem => problem.text())
-  }
-
-  []
+  Spelling, Tight, expect_even, expect_rules_kept, expect_shared, fewest_grids, grid_of, list_of,
+  reasons_for, request_for, shape_of, slight_effort, spot, without_nested_bans,
 }
 
 fn expect_whole_puzzles(parts: [Part], request: Request, message: Str) {
@@ -22,14 +12,6 @@ fn expect_whole_puzzles(parts: [Part], request: Request, message: Str) {
     own = Request { ..request, words: part.positions.map(position => request.words[position]) }
     expect_rules_kept(part.puzzle, own, message)
   }
-}
-
-fn without_nested_bans(take request: Request) -> Request {
-  for nesting in conflicts.nested_bans(request.banned, request.words) {
-    request.banned.retain(word => word != nesting.inner)
-  }
-
-  request
 }
 
 test "with no size, any list gets the fewest squares, shared evenly" (
@@ -67,7 +49,7 @@ test "a lone word is hidden among the whole list's letters" (seed: Int) {
 // By chance, the filler spells QUIC in fewer than one of these rows.
 test "each grid's decoys come from its own words" {
   request = request_for("k, quick", directions: [:right])
-  shape = Shape { width: 12, height: 12 }
+  shape = shape_of(12, 12)
   parts = make(request, shape, each(1..4), may_split: true, effort: slight_effort)
   counts = parts.map(part => Text.from_chars(part.puzzle.grid.letters).count("QUIC"))
   expect counts[0] < 4 and counts[1] > 12
@@ -75,21 +57,21 @@ test "each grid's decoys come from its own words" {
 
 test "the message may spell a word in the grids that don't list it" {
   request = request_for("hop, hopping", directions: [:right], message: "hop")
-  parts = make(request, Shape { width: 10, height: 1 }, 1, may_split: true)
+  parts = make(request, shape_of(10, 1), 1, may_split: true)
   expect_whole_puzzles(parts, request, "HOP")
 }
 
 test "what no sharing can mend is refused, and a nested word is never the reason" {
-  expect reasons_for(request_for("hop, hopping, shell, caterpillar", banned: "hell"), Shape {
-    width: 8,
-    height: 8,
-  })
-    == [
-      "the banned word HELL lies inside SHELL",
-      "CATERPILLAR won't fit: it's too long for the 8x8 grid",
-    ]
-  expect reasons_for(request_for("i, it", message: "hi"), each(none, Shape { width: 4, height: 4 }))
-    == ["the message spells I in every arrangement that was tried"]
+  request = request_for("hop, hopping, shell, caterpillar", banned: "hell")
+  expect reasons_for(request, shape_of(8, 8), may_split: true) == [
+    "the banned word HELL lies inside SHELL",
+    "CATERPILLAR won't fit: it's too long for the 8x8 grid",
+  ]
+  expect reasons_for(
+    request_for("i, it", message: "hi"),
+    each(none, shape_of(4, 4)),
+    may_split: true,
+  ) == ["the message spells I in every arrangement that was tried"]
 }
 
 test "the check refuses a word that's lost, listed twice, nested or not in its grid" {
@@ -112,30 +94,22 @@ test "the check refuses a word that's lost, listed twice, nested or not in its g
 }
 
 test "a grid is added for the message, or for gaps that couldn't be filled" {
-  expect make(
-    request_for("cat, dog", message: "hi"),
-    Shape { width: 6, height: 1 },
-    1,
-    may_split: true,
-  ).size == 2
+  expect make(request_for("cat, dog", message: "hi"), shape_of(6, 1), 1, may_split: true).size == 2
   request = request_for("a, b", banned: "c d e f g h i j k l m n o p q r s t u v w x y z")
-  expect make(request, Shape { width: 3, height: 1 }, 1, may_split: true).size == 2
+  expect make(request, shape_of(3, 1), 1, may_split: true).size == 2
 }
 
 test "a message that's too long is refused once, for the longest word" {
-  expect reasons_for(request_for(each("ox, frog, cat", "frog"), message: "hello"), Shape {
-    width: 7,
-    height: 1,
-  }) == ["the message won't fit: the 7x1 grid is 2 squares short"]
+  request = request_for(each("ox, frog, cat", "frog"), message: "hello")
+  expect reasons_for(request, shape_of(7, 1), may_split: true)
+    == ["the message won't fit: the 7x1 grid is 2 squares short"]
 }
 
 test "a message that only several words can break up isn't refused" {
   request = request_for("ab, cd, abe, cde", banned: "xx", directions: [:right], message: "xxx")
-  parts = make(request, Shape { width: 9, height: 1 }, each(1..4), may_split: true)
+  parts = make(request, shape_of(9, 1), each(1..4), may_split: true)
   expect_whole_puzzles(parts, request, "XXX")
 }
-
-type Tight = Int where 1 <= it <= 6
 
 // Here the message has the words' own letters, and the grid may be too small for any of it.
 test "tight grids give puzzles that keep the rules, unless a word alone gets none" (
@@ -204,16 +178,16 @@ test "four families of five go ten and ten" {
   list = ["jump", "walk", "play", "look"]
     .flat_map(stem => ["", "s", "ed", "ing", "er"].map(ending => "{stem}{ending}"))
     .join(",")
-  shape = each(none, Shape { width: 10, height: 10 }, Shape { width: 50, height: 50 })
+  shape = each(none, shape_of(10, 10), shape_of(50, 50))
   parts = make(request_for(list), shape, 1, may_split: true, effort: 20_000)
   expect parts.map(part => part.positions.size) == [10, 10]
 }
 
 // Wherever NO goes in four squares, the message's O is next to its N.
 test "a message is only called unplaced if no grid has a word to name" {
-  shape = Shape { width: 2, height: 2 }
-  expect reasons_for(request_for("no, go", message: "oh"), shape)
+  shape = shape_of(2, 2)
+  expect reasons_for(request_for("no, go", message: "oh"), shape, may_split: true)
     == [Problem.message_unplaced.text()]
-  expect reasons_for(request_for("no, ho", message: "oh"), shape)
+  expect reasons_for(request_for("no, ho", message: "oh"), shape, may_split: true)
     == ["the message spells HO in every arrangement that was tried"]
 }
