@@ -1,5 +1,6 @@
 #!/usr/bin/env python3
 """Solves the built program's puzzles as a pupil would, and marks its key against the result."""
+import functools
 import math
 import os
 import random
@@ -14,6 +15,7 @@ STEPS = {
     "right": (1, 0), "left": (-1, 0), "down": (0, 1), "up": (0, -1),
     "down-right": (1, 1), "up-right": (1, -1), "down-left": (-1, 1), "up-left": (-1, -1),
 }
+USUAL_DIRECTIONS = ["right", "down", "down-right"]
 SPELLING_LIST = """because friend necessary separate believe rhythm island library February
     weather thought straight calendar surprise different beautiful level neighbor science
     minute""".upper().split()
@@ -26,7 +28,8 @@ FRENCH_LIST = """leçon élève fenêtre garçon forêt hôpital noël maïs ch�
 
 
 def unaccented(text):
-    """The ticket's rule, by Python's own Unicode tables."""
+    """A letter that Unicode takes apart into one of A to Z and marks becomes that plain letter, and
+    every other letter stays as it is. This goes by Python's own Unicode tables."""
     pieces = [(c, unicodedata.normalize("NFD", c)[0]) for c in text]
     return "".join(base if "A" <= base <= "Z" else c for c, base in pieces)
 
@@ -157,41 +160,80 @@ def made_up_words(count, length, rng):
     return list(words.values())
 
 
-_, [crossings] = check(SPELLING_LIST, ["HELL", "FAT"], list(STEPS))
-assert crossings >= 30
-check(SPELLING_LIST, ["HELL"], ["right", "down"], "Hello, friend & <all>!", "20x12")
-check(["I", "EYE", "NOON", "ΓΆΤΑ", "ÉTÉ"], ["NN", "YY"], ["up-left", "left"])
+@functools.cache
+def large_lists():
+    """Returns a thousand words, and nearly 20,000 banned words that lie inside none of them."""
+    rng = random.Random(1)
+    many = made_up_words(1000, 8, rng)
+    haystack = " ".join(many + [word[::-1] for word in many])
+    return many, [word for word in made_up_words(20_000, 5, rng) if word not in haystack]
 
-rng = random.Random(1)
-many = made_up_words(1000, 8, rng)
-haystack = " ".join(many + [word[::-1] for word in many])
-rude = [word for word in made_up_words(20_000, 5, rng) if word not in haystack]
-check(many, rude, list(STEPS), "A very large puzzle")
 
-families = "HOP HOPPING WAS SAW AT CAT SCATTER ACTION FRACTION".split()
-groups, _ = check(families, ["HELL"], ["right", "down"], "Hello, I saw a cat!", split=True)
-assert [len(group) for group in groups] == [3, 3, 3]
+def test_a_spelling_list_gets_many_crossings():
+    _, [crossings] = check(SPELLING_LIST, ["HELL", "FAT"], list(STEPS))
+    assert crossings >= 30
 
-usual = ["right", "down", "down-right"]
-groups, crossings = check(SPELLING_LIST + MORE_WORDS, ["HELL"], usual, "Well done", "10", True)
-assert [len(group) for group in groups] == [15] * 4 and min(crossings) >= 10
 
-beginnings = sorted({word[:length] for word in many[:200] for length in (3, 6)})
-check(many + beginnings, [], usual, split=True)
+def test_a_message_with_markup_and_a_listed_and_a_banned_word():
+    check(SPELLING_LIST, ["HELL"], ["right", "down"], "Hello, friend & <all>!", "20x12")
 
-check(FRENCH_LIST, ["ÉÉ", "TÔN"], list(STEPS), "Très bien, ça y est !", no_accents=True)
-family = FRENCH_LIST + ["CÔTE", "CÔTÉ", "COTE"]
-groups, _ = check(family, ["ÉÉ"], usual, "Voilà", "10", split=True, no_accents=True)
-assert len(groups) == 3
 
-accented = [word.translate(str.maketrans("EAOUCN", "ÉÀÔÜÇÑ")) for word in many]
-check(accented, [word.replace("E", "È") for word in rude], usual, "Énorme", no_accents=True)
+def test_one_letter_palindromes_and_other_alphabets():
+    check(["I", "EYE", "NOON", "ΓΆΤΑ", "ÉTÉ"], ["NN", "YY"], ["up-left", "left"])
 
-# Every capital that Unicode can take apart, in any alphabet, is in one of these words.
-capitals = [
-    c for c in map(chr, range(0x110000))
-    if unicodedata.category(c) == "Lu" and c == unicodedata.normalize("NFC", c)
-    and c != unicodedata.normalize("NFKD", c)
-]
-runs = ["".join(capitals[at : at + 20]) + "ØŒŁ" for at in range(0, len(capitals), 20)]
-check(runs, [], usual, no_accents=True)
+
+def test_large_lists():
+    many, rude = large_lists()
+    check(many, rude, list(STEPS), "A very large puzzle")
+
+
+def test_nested_words_get_the_fewest_grids():
+    families = "HOP HOPPING WAS SAW AT CAT SCATTER ACTION FRACTION".split()
+    groups, _ = check(families, ["HELL"], ["right", "down"], "Hello, I saw a cat!", split=True)
+    assert [len(group) for group in groups] == [3, 3, 3]
+
+
+def test_sixty_words_fill_four_grids_evenly():
+    words = SPELLING_LIST + MORE_WORDS
+    groups, crossings = check(words, ["HELL"], USUAL_DIRECTIONS, "Well done", "10", split=True)
+    assert [len(group) for group in groups] == [15] * 4 and min(crossings) >= 10
+
+
+def test_a_large_list_is_split():
+    many, _ = large_lists()
+    beginnings = sorted({word[:length] for word in many[:200] for length in (3, 6)})
+    check(many + beginnings, [], USUAL_DIRECTIONS, split=True)
+
+
+def test_a_french_list_without_accents():
+    check(FRENCH_LIST, ["ÉÉ", "TÔN"], list(STEPS), "Très bien, ça y est !", no_accents=True)
+
+
+def test_words_that_differ_only_in_accents_get_a_grid_each():
+    family = FRENCH_LIST + ["CÔTE", "CÔTÉ", "COTE"]
+    groups, _ = check(family, ["ÉÉ"], USUAL_DIRECTIONS, "Voilà", "10", split=True, no_accents=True)
+    assert len(groups) == 3
+
+
+def test_large_lists_without_accents():
+    many, rude = large_lists()
+    accented = [word.translate(str.maketrans("EAOUCN", "ÉÀÔÜÇÑ")) for word in many]
+    banned = [word.replace("E", "È") for word in rude]
+    check(accented, banned, USUAL_DIRECTIONS, "Énorme", no_accents=True)
+
+
+def test_every_capital_that_unicode_takes_apart_in_any_alphabet():
+    capitals = [
+        c for c in map(chr, range(0x110000))
+        if unicodedata.category(c) == "Lu" and c == unicodedata.normalize("NFC", c)
+        and c != unicodedata.normalize("NFKD", c)
+    ]
+    runs = ["".join(capitals[at : at + 20]) + "ØŒŁ" for at in range(0, len(capitals), 20)]
+    check(runs, [], USUAL_DIRECTIONS, no_accents=True)
+
+
+if __name__ == "__main__":
+    for name, test in list(globals().items()):
+        if name.startswith("test_"):
+            print(name, flush=True)
+            test()
