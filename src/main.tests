@@ -1,6 +1,7 @@
 // These tests run the real main on a simulated machine, and are about the puzzles that it makes.
 // Those in refusal.tests and saving.tests run it in the same way.
 import server/scenarios { CommandResult, read_file, run_command, write_file }
+import ./refusal { split_hint }
 
 pub fn with_tool(scene: fn()) {
   scenarios.run(main, autostart: false, files: [("words", "cat\ntiger\nrabbit\n")], scene)

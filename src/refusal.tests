@@ -1,6 +1,6 @@
 // These tests run the real main on a simulated machine, and are about what a refusal says.
 import server/scenarios { read_file, run_command, write_file }
-import ./main { refused, reword_hint, split_hint, with_tool }
+import ./main { refused, with_tool }
 
 // Input that can't be read
 
