@@ -42,8 +42,8 @@ claim before picture.sheet(panels, request) {
 }
 
 // No file changes until every list has been read and a puzzle has been made.
-claim before saving.save_all(_) { read_request returned _ and splitter.make returned _ }
-claim never uses files except [files.read, saving.save_all]
+claim before saving.save_pictures(_, _) { read_request returned _ and splitter.make returned _ }
+claim never uses files except [files.read, saving.save_pictures]
 
 fn read_list(path: Path?, parse: fn(Str) -> List<Word> fails words.NotWords) -> List<Word> {
   contents = io.reader_or_stdin(path).read_all() catch e { fail bad_input("{e}") }
@@ -78,12 +78,16 @@ fn read_request(options: Options) -> Request {
 
 fn run(options: Options) {
   // Each picture only goes to its own option's path. That two paths aren't one file is only tested.
-  claim before saving.save_all(outputs) {
-    every output in outputs {
-      (output.path == options.sheet?.path()
-          and any picture.sheet returned drawn { drawn == output.svg })
-        or (output.path == options.key?.path()
-          and any picture.key returned drawn { drawn == output.svg })
+  claim before saving.save_pictures(sheet, _) {
+    if sheet is some(output) {
+      output.path == options.sheet?.path()
+        and any picture.sheet returned drawn { drawn == output.svg }
+    }
+  }
+
+  claim before saving.save_pictures(_, key) {
+    if key is some(output) {
+      output.path == options.key?.path() and any picture.key returned drawn { drawn == output.svg }
     }
   }
 
@@ -116,16 +120,13 @@ fn run(options: Options) {
     fail Refusal { exit_code: 1, reasons }
   }
 
-  var outputs = List<Output>()
+  var sheet: Output? = none, key: Output? = none
   if options.sheet is some(file) {
-    outputs.push(Output(file.path(), picture.sheet(parts.map(part => Panel.of(part)), request)))
+    sheet = Output(file.path(), picture.sheet(parts.map(part => Panel.of(part)), request))
   }
 
-  if options.key is some(file) {
-    outputs.push(Output(file.path(), picture.key(parts, request)))
-  }
-
-  saving.save_all(outputs)
+  if options.key is some(file) { key = Output(file.path(), picture.key(parts, request)) }
+  saving.save_pictures(sheet, key)
 
   io.write_stdout(printout.text(parts, request)) catch e { fail lost_output(e) }
   for part in parts {
