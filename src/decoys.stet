@@ -1,6 +1,7 @@
 // Plants misleading beginnings of the listed words in the gaps, such as NECESS for NECESSARY.
 import random { Rng }
 import ./grid { Grid, Spot, Square, blank }
+import ./lists
 import ./puzzle { Request }
 import ./watchlist { Watchlist }
 
@@ -19,7 +20,7 @@ pub fn plant(
   watchlist: Watchlist,
   edit rng: Rng,
 ) -> List<Decoy> {
-  all_words = List.filled_by(request.words.size, word => Size(word))
+  all_words = lists.positions(request.words.size)
   var planted = List<Decoy>(), uses = List.filled(request.words.size, 0), gaps = grid.gaps()
   rng.shuffle(edit gaps)
   for gap in gaps {

@@ -2,6 +2,7 @@
 import random { Rng }
 import ./board { Board }
 import ./grid { Shape, Spot }
+import ./lists
 import ./maker { Impossible, Problem, are_from_search }
 import ./packing
 import ./puzzle { Part, Request }
@@ -85,7 +86,7 @@ fn Search.each_alone(self, edit rng: Rng) -> List<Part> {
   claim if fails Impossible(e) { are_from_search(e.problems, @request) }
 
   var parts = List<Part>(), problems = List<Problem>()
-  for word in sharing.positions(@request.words.size).sorted_by(word => -@letter_count([word])) {
+  for word in lists.positions(@request.words.size).sorted_by(word => -@letter_count([word])) {
     part = maker.make_in(@shape, @request, [word], @effort, edit rng) catch e {
       for problem in e.problems {
         if problem is :message_too_long(_, _) and not problems.is_empty() { continue }
@@ -239,7 +240,7 @@ fn Search.rehoused(
     if patience_left == 0 { return none }
 
     rivals = Set.of(@families.rivals[word])
-    likeliest = sharing.positions(parts.size).min_by(
+    likeliest = lists.positions(parts.size).min_by(
       i => (
         parts[i].positions.count(other => rivals.has(other)),
         parts[i].positions.size >= capacities[i],
@@ -281,7 +282,7 @@ fn Search.refitted(
   for i, word in host.positions { start[word] = host.puzzle.answers[i] }
   spots = @squeezed(group, start, weights, offers_per_puzzle, edit rng)
 
-  kept = sharing.positions(group.size).filter(i => spots[i] is not none).map(i => group[i])
+  kept = lists.positions(group.size).filter(i => spots[i] is not none).map(i => group[i])
   if kept == host.positions or kept.sum(word => weights[word]) < min_weight { return none }
   @finished(kept, spots.filter(spot => spot is not none), edit rng)
 }

@@ -5,9 +5,9 @@ import ./conflicts { Nesting, lies_inside }
 import ./decoys
 import ./filler
 import ./grid { Shape, Spot, has_room }
+import ./lists
 import ./packing
 import ./puzzle { Part, Puzzle, Request, keeps_the_rules }
-import ./sharing
 import ./watchlist { Watchlist }
 import ./words { Word }
 
@@ -75,7 +75,7 @@ pub fn make(
   problems = evident_problems(request, shape)
   if not problems.is_empty() { fail Impossible { problems } }
 
-  everything = sharing.positions(request.words.size)
+  everything = lists.positions(request.words.size)
   var rng = random.new(seed)
   puzzle = match shape {
     some(chosen) => make_in(chosen, request, everything, effort, edit rng).puzzle

@@ -4,7 +4,7 @@
 import random { Rng }
 import ./board { Board }
 import ./grid { Spot, Square }
-import ./sharing
+import ./lists
 
 // A round takes longer as the list grows, so the rounds are this effort divided by its letters.
 pub const usual_effort = 6_000_000
@@ -102,7 +102,7 @@ fn tightness_of(edit board: Board, weights: [Int]) -> Score {
 fn clear_room_for_message(edit board: Board, edit rng: Rng) {
   needed = board.request.message_letters().size
   if board.grid.gap_count() >= needed { return }
-  for word in rng.sample(sharing.positions(board.spots.size), board.spots.size) {
+  for word in rng.sample(lists.positions(board.spots.size), board.spots.size) {
     board.lift([word])
     if board.grid.gap_count() >= needed { return }
   }

@@ -1,6 +1,6 @@
 import ./grid { Direction, Shape }
+import ./lists
 import ./puzzle { Puzzle }
-import ./sharing
 import ./samples { grid_of, request_for, spot }
 import ./viewer { Mark, View }
 import ./words { Accents, parse_message }
@@ -13,11 +13,11 @@ const sample = Puzzle {
 }
 
 fn lone_key(puzzle: Puzzle, request: Request) -> Text {
-  key([Part { positions: sharing.positions(request.words.size), puzzle }], request)
+  key([Part { positions: lists.positions(request.words.size), puzzle }], request)
 }
 
 fn lone_sheet(grid: Grid, request: Request) -> Text {
-  sheet([Panel { positions: sharing.positions(request.words.size), grid }], request)
+  sheet([Panel { positions: lists.positions(request.words.size), grid }], request)
 }
 
 test "the key has a loop from each answer's first letter to its last" {

@@ -1,6 +1,7 @@
 // Shares a list among grids so that no word meets a rival, which is a word that it lies inside or
 // that lies inside it. Words are known by their positions in the list, and room isn't considered.
 import ./conflicts
+import ./lists
 import ./words { Word }
 
 // A word's depth is the most words that nest inside it, each inside the next. Rivals never have the
@@ -10,18 +11,12 @@ pub type Families { pub readonly rivals: List<List<Size>>, depths: List<Size> }
 pub fn Families.new(listed: [Word]) -> Families {
   rivals = conflicts.rivals(listed)
   var depths = List<Size?>.filled(listed.size, none)
-  for word in positions(listed.size).sorted_by(word => listed[word].letters.size) {
+  for word in lists.positions(listed.size).sorted_by(word => listed[word].letters.size) {
     depths[word] =
       rivals[word].filter_map(rival => depths[rival]).map(depth => depth + 1).max() else 0
   }
 
   Families { rivals, depths: depths.map(depth => depth else panic("every word was visited")) }
-}
-
-pub fn positions(count: Size) -> List<Size> {
-  claim result.size == count and every i, position in result { position == i }
-
-  List.filled_by(count, position => Size(position))
 }
 
 // Returns a word of each depth. They're all rivals, so no sharing has fewer grids than this.
@@ -68,7 +63,7 @@ pub fn Families.spread(self, grid_count: Size) -> List<List<Size>> {
     is_even = true
     for word, rivals in @rivals {
       barred = Set.of(rivals.map(rival => homes[rival]))
-      emptiest = positions(grid_count)
+      emptiest = lists.positions(grid_count)
           .filter(grid => not barred.has(grid))
           .min_by(grid => sizes[grid])
         else panic("a word's own grid has no rival")

@@ -3,6 +3,7 @@ import random
 import ./conflicts { is_chain, lies_inside }
 import ./fitting
 import ./grid { Shape }
+import ./lists
 import ./maker {
   Impossible, Problem, are_from_search, is_fair, names_every_hopeless_word, names_every_misfit,
 }
@@ -49,7 +50,7 @@ fn in_one_grid(request: Request, shape: Shape?, seed: Int, effort: Int) -> List<
   claim if fails Impossible(e) { is_fair_refusal(e.problems, request, shape, false) }
 
   puzzle = maker.make(request, shape, seed, effort)
-  [Part { positions: sharing.positions(request.words.size), puzzle }]
+  [Part { positions: lists.positions(request.words.size), puzzle }]
 }
 
 // Returns none if more grids might help, and the teacher's choice of a size allows them.
@@ -167,7 +168,7 @@ fn are_valid(parts: [Part], request: Request) -> Bool {
 
   listed = parts.flat_map(part => part.positions)
   listed.size == request.words.size
-    and sharing.positions(request.words.size).all(position => listed.has(position))
+    and lists.positions(request.words.size).all(position => listed.has(position))
     and parts.all(part => is_valid(part, request))
 }
 
