@@ -9,7 +9,7 @@ pub fn Nesting.text(self) -> Text {
   "{@inner.spelling} lies inside {@outer.spelling}{manner}"
 }
 
-// Returns each listed word that lies inside another, forwards or backwards.
+// Returns each listed word that lies inside another.
 pub fn nested_words(listed: [Word]) -> List<Nesting> {
   claim every nesting in result { lies_inside(nesting.inner, nesting.outer) }
   claim every nesting in result {
@@ -36,7 +36,7 @@ pub fn nested_words(listed: [Word]) -> List<Nesting> {
   found
 }
 
-// Returns each banned word with every listed word that it lies inside, forwards or backwards.
+// Returns each banned word with every listed word that it lies inside.
 pub fn nested_bans(banned: [Word], listed: [Word]) -> List<Nesting> {
   claim every nesting in result { lies_inside(nesting.inner, nesting.outer) }
   claim every nesting in result { banned.has(nesting.inner) and listed.has(nesting.outer) }
@@ -48,11 +48,8 @@ pub fn nested_bans(banned: [Word], listed: [Word]) -> List<Nesting> {
 
   var found = List<Nesting>()
   for inner in banned {
-    backwards = inner.letters.reversed()
     for outer in listed {
-      if has_run(outer.letters, inner.letters) or has_run(outer.letters, backwards) {
-        found.push(Nesting { inner, outer })
-      }
+      if is_inside(inner, outer) { found.push(Nesting { inner, outer }) }
     }
   }
 
@@ -62,12 +59,10 @@ pub fn nested_bans(banned: [Word], listed: [Word]) -> List<Nesting> {
 // Returns, for each listed word, the positions of those that it can't share a grid with.
 pub fn rivals(listed: [Word]) -> List<List<Size>> {
   var found = List.filled(listed.size, List<Size>())
-  backwards = listed.map(word => word.letters.reversed())
   for i, word in listed {
     for j, other in listed[..i] {
       (inner, outer) = if word.letters.size < other.letters.size { (i, j) } else { (j, i) }
-      if has_run(listed[outer].letters, listed[inner].letters)
-          or has_run(listed[outer].letters, backwards[inner]) {
+      if is_inside(listed[inner], listed[outer]) {
         found[i].push(j)
         found[j].push(i)
       }
@@ -108,10 +103,21 @@ fn are_nested(a: Word, b: Word) -> Bool {
   is_inside(a, b) or is_inside(b, a)
 }
 
+// Whether `inner` reads in `outer`, forwards or backwards. Every pair of words is tried, so this
+// makes no reversed copy.
 pub fn is_inside(inner: Word, outer: Word) -> Bool {
   claim result == lies_inside(inner, outer)
 
-  has_run(outer.letters, inner.letters) or has_run(outer.letters, inner.letters.reversed())
+  (first, length) = (inner.letters[0], inner.letters.size)
+  for at in 0..outer.letters.size - length + 1 {
+    run = outer.letters[at..at + length]
+
+    // Nearly every run is ruled out by its ends, which is quicker than comparing all of it.
+    if run[0] == first and run == inner.letters { return true }
+    if run[length - 1] == first and is_reverse(run, inner.letters) { return true }
+  }
+
+  false
 }
 
 // Returns the position of a word that holds `inner`, other than the one at `skipped`.
@@ -124,10 +130,8 @@ fn find_outer(inner: Word, listed: [Word], skipped: Int) -> Size? {
     every at, outer in listed { at == skipped or not lies_inside(inner, outer) }
   }
 
-  backwards = inner.letters.reversed()
   for at, outer in listed {
-    if at == skipped { continue }
-    if has_run(outer.letters, inner.letters) or has_run(outer.letters, backwards) { return at }
+    if at != skipped and is_inside(inner, outer) { return at }
   }
 
   none
@@ -141,6 +145,17 @@ fn has_run(letters: [Char], run: [Char]) -> Bool {
   }
 
   false
+}
+
+fn is_reverse(a: [Char], b: [Char]) -> Bool {
+  require a.size == b.size
+  claim result == (a == b.reversed())
+
+  for i, letter in a {
+    if letter != b[b.size - 1 - i] { return false }
+  }
+
+  true
 }
 
 pub spec fn lies_inside(inner: Word, outer: Word) -> Bool {
