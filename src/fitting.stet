@@ -1,10 +1,12 @@
 // Shares a list among grids of a size that the teacher chose, where room decides how many it takes.
 import random { Rng }
 import ./board { Board }
+import ./fairness { are_from_search }
 import ./grid { Shape, Spot }
 import ./lists
-import ./maker { Impossible, Problem, are_from_search }
+import ./maker
 import ./packing
+import ./problems { Impossible, Problem }
 import ./puzzle { Part, Request }
 import ./sharing { Families }
 import ./watchlist { Watchlist }

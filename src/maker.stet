@@ -1,15 +1,16 @@
 // Makes a puzzle from a request, or says what stands in the way.
 import random { Rng }
 import ./board { Board }
-import ./conflicts { Nesting, lies_inside }
+import ./conflicts
 import ./decoys
+import ./fairness { are_from_search, is_fair, names_every_misfit }
 import ./filler
-import ./grid { Shape, Spot, has_room }
+import ./grid { Shape, Spot }
 import ./lists
 import ./packing
+import ./problems { Impossible, Problem }
 import ./puzzle { Part, Puzzle, Request, keeps_the_rules }
 import ./watchlist { Watchlist }
-import ./words { Word }
 
 const max_retries = 2
 
@@ -19,38 +20,6 @@ const roomy_side = 15
 // A search can get stuck on a clash with the message, which many quick ones are likelier to avoid.
 const quick_passes = 30
 const quick_tries_per_puzzle = 100
-
-pub type Problem =
-  | nested_word(Nesting)
-  | nested_ban(Nesting)
-  | too_long(Word, Shape)
-  | crowded_out(Word, Shape)
-  | message_too_long(lacking_squares: Int, Shape)
-  | message_spells(Word)
-  | message_unplaced
-  | unfillable
-
-pub data Impossible { problems: List<Problem> }
-
-pub fn Problem.text(self) -> Text {
-  match self {
-    :nested_word(nesting) if nesting.inner == nesting.outer =>
-      "{nesting.inner.spelling} is how two different words on the list are written in capitals"
-    :nested_word(nesting) => nesting.text()
-    :nested_ban(nesting) => "the banned word {nesting.text()}"
-    :too_long(word, shape) => "{word.spelling} won't fit: it's too long for the {shape.text()} grid"
-    :crowded_out(word, shape) =>
-      "{word.spelling} won't fit: no room was found for it in the {shape.text()} grid"
-    :message_too_long(lacking_squares, shape) => "the message won't fit: the {shape.text()} grid is {lacking_squares.with_noun("square", "squares")} short"
-    :message_spells(word) =>
-      "the message spells {word.spelling} in every arrangement that was tried"
-    :message_unplaced => "the message couldn't be placed in any arrangement that was tried"
-    :unfillable => "no way was found to fill the gaps without spelling a listed or banned word"
-  }
-}
-
-// Whether the message had room, but always made a listed or a banned word read.
-pub fn Problem.is_message_clash(self) -> Bool { self is :message_spells(_) | :message_unplaced }
 
 // With no shape, this chooses a square that suits the words. A seed always gives the same puzzle.
 pub fn make(
@@ -84,76 +53,6 @@ pub fn make(
 
   if not puzzle.is_valid(request) { panic("the search made a puzzle that breaks the rules") }
   puzzle
-}
-
-pub spec fn names_every_misfit(problems: [Problem], request: Request, shape: Shape?) -> Bool {
-  names_nested_words(problems, request) and names_every_hopeless_word(problems, request, shape)
-}
-
-// These are the misfits that no sharing among grids can help.
-pub spec fn names_every_hopeless_word(
-  problems: [Problem],
-  request: Request,
-  shape: Shape?,
-) -> Bool {
-  names_nested_bans(problems, request) and every word in request.words {
-    if shape is some(chosen) and is_too_long(word, request, chosen) {
-      problems.has(:too_long(word, chosen))
-    }
-  }
-}
-
-spec fn names_nested_words(problems: [Problem], request: Request) -> Bool {
-  every i, inner in request.words {
-    every j, outer in request.words {
-      if i != j and lies_inside(inner, outer) {
-        any problem in problems { problem is :nested_word(nesting) and nesting.inner == inner }
-      }
-    }
-  }
-}
-
-spec fn names_nested_bans(problems: [Problem], request: Request) -> Bool {
-  every inner in request.banned {
-    every outer in request.words {
-      if lies_inside(inner, outer) { problems.has(:nested_ban(Nesting { inner, outer })) }
-    }
-  }
-}
-
-spec fn is_too_long(word: Word, request: Request, shape: Shape) -> Bool {
-  every direction in request.directions { not has_room(shape, word.letters.size, direction) }
-}
-
-// The search isn't exhaustive, so this doesn't say that what it found no way to do is impossible.
-pub spec fn is_fair(problem: Problem, request: Request, shape: Shape?) -> Bool {
-  match problem {
-    :nested_word(nesting) => lies_inside(nesting.inner, nesting.outer)
-      and any i, inner in request.words {
-        any j, outer in request.words { i != j and nesting == Nesting { inner, outer } }
-      }
-    :nested_ban(nesting) => lies_inside(nesting.inner, nesting.outer)
-      and request.banned.has(nesting.inner)
-      and request.words.has(nesting.outer)
-    :too_long(word, chosen) =>
-      shape == chosen and request.words.has(word) and is_too_long(word, request, chosen)
-    :message_spells(word) => message_holds(request, word)
-    else => true
-  }
-}
-
-spec fn message_holds(request: Request, word: Word) -> Bool {
-  request.message is some(message) and lies_inside(word, message)
-}
-
-pub spec fn are_from_search(problems: [Problem], request: Request) -> Bool {
-  problems.size > 0 and every problem in problems {
-    match problem {
-      :nested_word(_) | :nested_ban(_) | :too_long(_, _) => false
-      :message_spells(word) => message_holds(request, word)
-      else => true
-    }
-  }
 }
 
 pub fn evident_problems(request: Request, shape: Shape?) -> List<Problem> {

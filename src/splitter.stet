@@ -1,13 +1,15 @@
 // Makes the puzzles for a list: one if that will do, and otherwise several, if the teacher allows.
 import random
 import ./conflicts { is_chain, lies_inside }
+import ./fairness {
+  are_from_search, is_fair_refusal, names_every_hopeless_word, names_every_misfit,
+}
 import ./fitting
 import ./grid { Shape }
 import ./lists
-import ./maker {
-  Impossible, Problem, are_from_search, is_fair, names_every_hopeless_word, names_every_misfit,
-}
+import ./maker
 import ./packing
+import ./problems { Impossible }
 import ./puzzle { Part, Request, keeps_the_rules }
 import ./sharing { Families }
 import ./words { Word }
@@ -84,22 +86,6 @@ fn in_several_grids(request: Request, shape: Shape?, seed: Int, effort: Int) -> 
   }
 
   parts
-}
-
-spec fn is_fair_refusal(
-  problems: [Problem],
-  request: Request,
-  shape: Shape?,
-  may_split: Bool,
-) -> Bool {
-  problems.size > 0
-    and (every problem in problems { is_fair(problem, request, shape) })
-    and if may_split {
-      names_every_hopeless_word(problems, request, shape)
-        and every problem in problems { problem is not :nested_word(_) }
-    } else {
-      names_every_misfit(problems, request, shape)
-    }
 }
 
 // Rule 8 in NOTES.md: any way to keep the nested words apart has at least this many grids.

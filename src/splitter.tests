@@ -1,4 +1,5 @@
 import ./grid { Direction }
+import ./problems { Problem }
 import ./puzzle { Puzzle }
 import ./samples {
   Spelling, Tight, expect_even, expect_rules_kept, expect_shared, fewest_grids, grid_of, list_of,
