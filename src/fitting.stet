@@ -1,10 +1,10 @@
 // Shares a list among grids of a size that the teacher chose, where room decides how many it takes.
 import random { Rng }
 import ./board { Board }
+import ./builder
 import ./fairness { are_from_search }
 import ./grid { Shape, Spot }
 import ./lists
-import ./maker
 import ./packing
 import ./problems { Impossible, Problem }
 import ./puzzle { Part, Request }
@@ -89,7 +89,7 @@ fn Search.each_alone(self, edit rng: Rng) -> List<Part> {
 
   var parts = List<Part>(), problems = List<Problem>()
   for word in lists.positions(@request.words.size).sorted_by(word => -@letter_count([word])) {
-    part = maker.make_in(@shape, @request, [word], @effort, edit rng) catch e {
+    part = builder.build(@shape, @request, [word], @effort, edit rng) catch e {
       for problem in e.problems {
         if problem is :message_too_long(_, _) and not problems.is_empty() { continue }
         _ = problems.push_unique(problem)
@@ -312,13 +312,13 @@ fn Search.squeezed(
 
 // Returns none if the message or the filler can't go around these answers.
 fn Search.finished(self, group: [Size], spots: [Spot?], edit rng: Rng) -> Part? {
-  maker.make_in(@shape, @request, group, 0, edit rng, start: spots) catch _ { return none }
+  builder.build(@shape, @request, group, 0, edit rng, start: spots) catch _ { return none }
 }
 
 // Looks for more crossings. The part stays as it was if the new arrangement can't be filled.
 fn Search.polished(self, part: Part, edit rng: Rng) -> Part {
   start = part.puzzle.answers.map(answer => some(answer))
-  maker.make_in(@shape, @request, part.positions, @effort, edit rng, start) catch _ { return part }
+  builder.build(@shape, @request, part.positions, @effort, edit rng, start) catch _ { return part }
 }
 
 fn Search.lengths(self) -> List<Int> { @request.words.map(word => word.letters.size) }

@@ -1,7 +1,7 @@
 import unicode
 import ./grid { Direction, Spot, Square }
 import ./samples {
-  Letter, Spelling, Tight, appearances, expect_rules_kept, grid_of, leftovers, list_of, reasons_for,
+  Spelling, Tight, appearances, expect_rules_kept, grid_of, leftovers, list_of, reasons_for,
   request_for, shape_of, slight_effort, without_conflicts,
 }
 
@@ -20,15 +20,6 @@ test "gaps that can't be filled are reported" {
   request = request_for("a", banned: "b c d e f g h i j k l m n o p q r s t u v w x y z")
   expect reasons_for(request, shape_of(1, 1)).is_empty()
   expect reasons_for(request, shape_of(2, 1)) == [Problem.unfillable.text()]
-}
-
-test "the square grows until the words fit" {
-  request = request_for("abc, def, ghi, jkl, mno", directions: [:down_right])
-  expect first_side(request) == 5
-  expect make(request, none, 1).grid.shape == shape_of(5, 5)
-  crowded = request_for("abcd, efgh, ijkl, mnop, qrst", directions: [:down_right])
-  expect first_side(crowded) == 5
-  expect make(crowded, none, 1).grid.shape == shape_of(6, 6)
 }
 
 test "the message takes the squares that the words leave" {
@@ -191,27 +182,4 @@ test "a puzzle keeps to its list's alphabet, since another's letters may look th
   request = without_conflicts(request_for(list))
   puzzle = make(request, shape_of(8, 8), seed, slight_effort)
   expect puzzle.grid.letters.all(letter => unicode.script(letter) == unicode.script(a))
-}
-
-// With Xs between its letters, the message holds no word, but its rows may spell one between them.
-test "with no size, a message is only refused if each larger square up to 15 refuses it" (
-  listed: [[Letter; 2]; 5],
-  letters: [Letter; 20],
-  direction: Direction,
-  seed: Int,
-) {
-  list = list_of(listed.map(pair => Spelling([pair[0], pair[1]])))
-  message = letters.map(letter => letter.name).join(each("x", ""))
-  request = without_conflicts(request_for(list, "", [direction], message))
-  puzzle = make(request, none, seed, slight_effort) catch e {
-    expect not e.problems.any(problem => problem is :crowded_out(_, _) | :message_too_long(_, _))
-    for side in first_side(request)..=15 {
-      shape = Shape { width: side, height: side }
-      expect make(request, shape, seed, slight_effort) fails Impossible { .. }
-    }
-
-    return
-  }
-
-  expect_rules_kept(puzzle, request, Text.from_chars(request.message_letters()))
 }

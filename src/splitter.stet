@@ -12,6 +12,7 @@ import ./packing
 import ./problems { Impossible }
 import ./puzzle { Part, Request, keeps_the_rules }
 import ./sharing { Families }
+import ./squares
 import ./words { Word }
 
 pub fn make(
@@ -73,7 +74,7 @@ fn in_several_grids(request: Request, shape: Shape?, seed: Int, effort: Int) -> 
   var rng = random.new(seed)
   parts = match shape {
     some(chosen) => fitting.fit(request, families, max(chain.size, 2), chosen, effort, edit rng)
-    none => maker.make_in_any_square(request, families.share(chain.size), effort, rng)
+    none => squares.make_in_any_square(request, families.share(chain.size), effort, rng)
   }
 
   if not are_valid(parts, request) { panic("the search made puzzles that break the rules") }
