@@ -34,10 +34,12 @@ pub fn make(
   if not problems.is_empty() { fail Impossible { problems } }
 
   everything = lists.positions(request.words.size)
-  var rng = random.new(seed)
   puzzle = match shape {
-    some(chosen) => builder.build(chosen, request, everything, effort, edit rng).puzzle
-    none => squares.make_in_any_square(request, [everything], effort, rng)[0].puzzle
+    some(chosen) => {
+      var rng = random.new(seed)
+      builder.build(chosen, request, everything, effort, edit rng).puzzle
+    }
+    none => squares.make(request, [everything], effort, seed)[0].puzzle
   }
 
   if not puzzle.is_valid(request) { panic("the search made a puzzle that breaks the rules") }

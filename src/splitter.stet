@@ -71,10 +71,12 @@ fn in_several_grids(request: Request, shape: Shape?, seed: Int, effort: Int) -> 
 
   families = Families(request.words)
   chain = families.longest_chain()
-  var rng = random.new(seed)
   parts = match shape {
-    some(chosen) => fitting.fit(request, families, max(chain.size, 2), chosen, effort, edit rng)
-    none => squares.make_in_any_square(request, families.share(chain.size), effort, rng)
+    some(chosen) => {
+      var rng = random.new(seed)
+      fitting.fit(request, families, max(chain.size, 2), chosen, effort, edit rng)
+    }
+    none => squares.make(request, families.share(chain.size), effort, seed)
   }
 
   if not are_valid(parts, request) { panic("the search made puzzles that break the rules") }
