@@ -67,7 +67,6 @@ fn remaining_problems(edit board: Board) -> List<Problem> {
 
   fit = board.try_message()
   if fit.lacking_squares > 0 { return [:message_too_long(fit.lacking_squares, shape)] }
-  if fit.clashes.is_empty() { return [] }
 
   // A word can also read down the message's rows, or take some of its letters from an answer.
   for entry in fit.clashes {
@@ -76,10 +75,9 @@ fn remaining_problems(edit board: Board) -> List<Problem> {
       :banned(at) => board.request.banned[at]
     }
 
-    if board.request.message is some(message) and conflicts.is_inside(word, message) {
-      _ = problems.push_unique(:message_spells(word))
-    }
+    is_held = board.request.message is some(message) and conflicts.is_inside(word, message)
+    problems.push(if is_held { :message_spells(word) } else { :message_unplaced })
   }
 
-  if problems.is_empty() { [:message_unplaced] } else { problems }
+  problems
 }

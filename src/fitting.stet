@@ -82,27 +82,18 @@ fn Search.fit_all(self, groups: [List<Size>], tries_per_puzzle: Int, edit rng: R
   parts
 }
 
-// If the message is too long, it lacks the most squares beside the longest word, so only that
-// shortfall is given.
+// The longest word comes first, since a refusal only gives the first shortfall of the message.
 fn Search.each_alone(self, edit rng: Rng) -> List<Part> {
   claim if fails Impossible(e) { are_from_search(e.problems, @request) }
 
   var parts = List<Part>(), problems = List<Problem>()
   for word in lists.positions(@request.words.size).sorted_by(word => -@letter_count([word])) {
     part = builder.build(@shape, @request, [word], @effort, edit rng) catch e {
-      for problem in e.problems {
-        if problem is :message_too_long(_, _) and not problems.is_empty() { continue }
-        _ = problems.push_unique(problem)
-      }
-
+      problems += e.problems
       continue
     }
 
     parts.push(part)
-  }
-
-  if problems.any(problem => problem is :message_spells(_)) {
-    problems.retain(problem => problem is not :message_unplaced)
   }
 
   if not problems.is_empty() { fail Impossible { problems } }

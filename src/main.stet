@@ -6,7 +6,7 @@ import ./options { Options }
 import ./picture { Panel }
 import ./printout
 import ./puzzle { Request }
-import ./refusal { Refusal, bad_input, lost_output, reword_hint, split_hint }
+import ./refusal { Refusal, bad_input, lost_output, no_puzzle }
 import ./saving { Output }
 import ./splitter { all_keep_the_rules }
 import ./words { Word, is_plain }
@@ -109,15 +109,7 @@ fn run(options: Options) {
   saving.refuse_to_replace_lists(options)
   request = read_request(options)
   parts = splitter.make(request, options.size?.shape, options.seed, options.split) catch e {
-    // Each is only said once.
-    var reasons = Set.of(e.problems.map(problem => problem.text())).keys()
-    if e.problems.any(problem => problem.is_message_clash()) { reasons.push(reword_hint) }
-    if not options.split
-        and e.problems.any(problem => problem is :nested_word(_) | :crowded_out(_, _)) {
-      reasons.push(split_hint)
-    }
-
-    fail Refusal { exit_code: 1, reasons }
+    fail no_puzzle(e.problems, options.split)
   }
 
   var sheet: Output? = none, key: Output? = none

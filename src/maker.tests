@@ -31,10 +31,8 @@ test "the message takes the squares that the words leave" {
 test "a message that can't be hidden is reported" {
   expect reasons_for(request_for("cat", message: "hello"), shape_of(3, 2))
     == ["the message won't fit: the 3x2 grid is 2 squares short"]
-  expect make(request_for("cat", banned: "z", message: "zoo"), none, 1) fails Impossible {
-    problems: [:message_spells(_)],
-  }
-
+  expect reasons_for(request_for("cat", banned: "z", message: "zoo"), none)
+    == ["the message spells Z in every arrangement that was tried"]
   expect reasons_for(request_for("i, cat", message: "hi"), shape_of(4, 4))
     == ["the message spells I in every arrangement that was tried"]
 }

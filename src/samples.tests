@@ -2,6 +2,7 @@
 import ./conflicts
 import ./grid { Direction, Grid, Shape, Spot, Square }
 import ./puzzle { Puzzle, Request }
+import ./refusal
 import ./splitter
 import ./words { Accents, Word, parse_banned_list, parse_message, parse_spelling_list }
 
@@ -44,7 +45,7 @@ pub const slight_effort = 500
 // Returns nothing if the request gets its puzzles.
 pub fn reasons_for(request: Request, shape: Shape?, may_split: Bool = false) -> List<Text> {
   _ = splitter.make(request, shape, 1, may_split) catch e {
-    return e.problems.map(problem => problem.text())
+    return refusal.reasons_to_give(e.problems)
   }
 
   []
