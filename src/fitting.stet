@@ -1,4 +1,6 @@
 // Shares a list among grids of a size that the teacher chose, where room decides how many it takes.
+// The search adds grids until the words fit, drops as many as it can, evens out the rest, and only
+// then looks for crossings. An offer is one quick try at adding a word to a grid.
 import random { Rng }
 import ./board { Board }
 import ./builder
@@ -11,10 +13,10 @@ import ./puzzle { Part, Request }
 import ./sharing { Families }
 import ./watchlist { Watchlist }
 
-// A finished puzzle gets as many rounds as this many trials of an even share, or offers of a word.
-// Many quick offers find more room than a few long ones.
-const trials_per_puzzle = 5
-const offers_per_puzzle = 1_000
+// A trial of a whole sharing, and an offer of one word, get a finished puzzle's rounds divided by
+// these. Many quick offers find more room than a few long ones.
+const trial_effort_divisor = 5
+const offer_effort_divisor = 1_000
 
 // The search gives up on having one grid fewer after this many offers in a row that get no closer.
 const patience_for_fewer = 1_000
@@ -43,47 +45,46 @@ pub fn fit(
   claim if fails Impossible(e) { are_from_search(e.problems, request) }
 
   search = Search { request, families, shape, effort }
-  var parts = search.enough_parts(fewest, edit rng)
+  var parts = search.add_grids_until_all_fit(fewest, edit rng)
   while parts.size > fewest {
-    fewer = search.attempt(() => search.with_one_fewer(parts, edit rng))
-      else search.shared_afresh(parts.size - 1, edit rng)
+    fewer = search.attempt(() => search.drop_grid_by_moving_words(parts, edit rng))
+      else search.drop_grid_by_sharing_anew(parts.size - 1, edit rng)
     parts = fewer else break
   }
 
   search.even_out(edit parts, edit rng)
-  parts.sorted_by(part => part.positions[0]).map(part => search.polished(part, edit rng))
+  parts.sorted_by(part => part.positions[0]).map(part => search.add_crossings(part, edit rng))
 }
 
-// Spreads the words over more and more grids, until they all fit. Families aren't evened out
-// yet, since that could add a grid.
-fn Search.enough_parts(self, fewest: Size, edit rng: Rng) -> List<Part> {
+// Returns the first improvement that's found in as many attempts as there's time for.
+fn Search.attempt(self, improve: fn() -> List<Part>?) -> List<Part>? {
+  for _ in 0..max(1, @effort / effort_per_attempted_square / @shape.area()) {
+    if improve() is some(parts) { return parts }
+  }
+
+  none
+}
+
+// Finding enough grids
+
+// Families aren't evened out yet, since that could add a grid.
+fn Search.add_grids_until_all_fit(self, fewest: Size, edit rng: Rng) -> List<Part> {
   claim if fails Impossible(e) { are_from_search(e.problems, @request) }
 
   var count = fewest
   while count < @request.words.size {
-    if @fit_all(@families.spread(count), trials_per_puzzle, edit rng) is some(parts) {
+    if @fit_all(@families.share_roughly(count), trial_effort_divisor, edit rng) is some(parts) {
       return parts
     }
 
     count += count.ceil_div(4)
   }
 
-  @each_alone(edit rng)
-}
-
-fn Search.fit_all(self, groups: [List<Size>], tries_per_puzzle: Int, edit rng: Rng) -> List<Part>? {
-  var parts = List<Part>()
-  for group in groups.sorted_by(group => -@letter_count(group)) {
-    spots = @squeezed(group, Map(), @lengths(), tries_per_puzzle, edit rng)
-    if spots.has(none) { return none }
-    parts.push(try @finished(group, spots, edit rng))
-  }
-
-  parts
+  @give_each_word_a_grid(edit rng)
 }
 
 // The longest word comes first, since a refusal only gives the first shortfall of the message.
-fn Search.each_alone(self, edit rng: Rng) -> List<Part> {
+fn Search.give_each_word_a_grid(self, edit rng: Rng) -> List<Part> {
   claim if fails Impossible(e) { are_from_search(e.problems, @request) }
 
   var parts = List<Part>(), problems = List<Problem>()
@@ -100,29 +101,24 @@ fn Search.each_alone(self, edit rng: Rng) -> List<Part> {
   parts
 }
 
-// Returns the first improvement that's found in as many attempts as there's time for.
-fn Search.attempt(self, improve: fn() -> List<Part>?) -> List<Part>? {
-  for _ in 0..max(1, @effort / effort_per_attempted_square / @shape.area()) {
-    if improve() is some(parts) { return parts }
-  }
-
-  none
-}
+// Dropping a grid
 
 // The grid that goes is the one whose words are easiest to move, being few and short.
-fn Search.with_one_fewer(self, parts: [Part], edit rng: Rng) -> List<Part>? {
+fn Search.drop_grid_by_moving_words(self, parts: [Part], edit rng: Rng) -> List<Part>? {
   var others = parts.sorted_by(part => part.positions.sum(word => @letter_count([word]).pow(2)))
   easiest = others.remove(0)
   capacities = List.filled(others.size, Int(@request.words.size))
-  @rehoused(others, easiest.positions, capacities, patience_for_fewer, edit rng)
+  @find_homes(others, easiest.positions, capacities, patience_for_fewer, edit rng)
 }
 
 // Families that were too lopsided for this many grids may fit once they're shared evenly.
-fn Search.shared_afresh(self, count: Size, edit rng: Rng) -> List<Part>? {
-  groups = @families.share(count)
-  if groups == @families.spread(count) { return none }
-  @fit_all(groups, trials_per_puzzle, edit rng)
+fn Search.drop_grid_by_sharing_anew(self, count: Size, edit rng: Rng) -> List<Part>? {
+  groups = @families.share_evenly(count)
+  if groups == @families.share_roughly(count) { return none }
+  @fit_all(groups, trial_effort_divisor, edit rng)
 }
+
+// Evening out the grids
 
 // Goes on until it has failed to even out every two grids that differ by two words or more.
 fn Search.even_out(self, edit parts: List<Part>, edit rng: Rng) {
@@ -135,8 +131,8 @@ fn Search.even_out(self, edit parts: List<Part>, edit rng: Rng) {
         pair = (parts[larger].positions, parts[smaller].positions)
         if failed.has(pair) { continue }
         found = @attempt(
-          () => @more_even(parts, larger, smaller, edit rng)
-            else @redivided(parts, larger, smaller, edit rng)
+          () => @even_by_moving_a_word(parts, larger, smaller, edit rng)
+            else @even_by_dividing_anew(parts, larger, smaller, edit rng)
         )
         if found is some(evened) {
           parts = evened
@@ -151,7 +147,7 @@ fn Search.even_out(self, edit parts: List<Part>, edit rng: Rng) {
 
 // Takes a word from the larger grid, and lets only the smaller one grow. The word may go there
 // itself, or make way for others that do.
-fn Search.more_even(
+fn Search.even_by_moving_a_word(
   self,
   parts: [Part],
   larger: Size,
@@ -164,42 +160,32 @@ fn Search.more_even(
     .min_by(word => @letter_count([word]))
   rest = giver.positions.filter(word => word != moved)
   var start = copy parts
-  start[larger] = try @refitted(giver, rest, @lengths(), 1, edit rng)
+  start[larger] = try @repack(giver, rest, @lengths(), 1, edit rng)
   waiting = giver.positions.filter(word => not start[larger].positions.has(word))
 
   var capacities = parts.map(part => Int(part.positions.size))
   capacities[larger] = rest.size
   capacities[smaller] = rest.size
-  evened = try @rehoused(start, waiting, capacities, pair_patience(parts.size), edit rng)
+  evened = try @find_homes(start, waiting, capacities, pair_patience(parts.size), edit rng)
   if unevenness(evened) < unevenness(parts) { evened } else { none }
 }
 
 // Tries more even ways to divide the two grids' words, in which whole families may change places.
 // Those that share the letters best are likeliest to fit, so they come first and get most rounds.
-fn Search.redivided(
+fn Search.even_by_dividing_anew(
   self,
   parts: [Part],
   larger: Size,
   smaller: Size,
   edit rng: Rng,
 ) -> List<Part>? {
-  had = parts[smaller].positions.size
   patience = pair_patience(parts.size)
-  var words = parts[larger].positions + parts[smaller].positions
-  most = @families.divide(words, words.size / 2).0.size
-  if most == had { return none }
-
-  var divisions = Set<(List<Size>, List<Size>)>()
-  for draw in 0..patience {
-    rng.shuffle(edit words)
-    (fewer, more) = @families.divide(words, most - draw % (most - had))
-    if fewer.size > had { _ = divisions.add((fewer, more)) }
-  }
-
-  ranked = divisions.keys().sorted_by(((a, b)) => max(@letter_count(a), @letter_count(b)))
+  divisions =
+    @evener_divisions(parts[larger].positions, parts[smaller].positions, patience, edit rng)
+  ranked = divisions.sorted_by(((a, b)) => max(@letter_count(a), @letter_count(b)))
   for rank, (fewer, more) in ranked {
-    tries_per_puzzle = (rank + 1) * offers_per_puzzle / patience
-    pair = @fit_all([fewer, more], tries_per_puzzle, edit rng) else continue
+    effort_divisor = (rank + 1) * offer_effort_divisor / patience
+    pair = @fit_all([fewer, more], effort_divisor, edit rng) else continue
     var evened = copy parts
     evened[larger] = pair[0]
     evened[smaller] = pair[1]
@@ -209,16 +195,44 @@ fn Search.redivided(
   none
 }
 
+// Draws ways to divide two grids' words that give the smaller grid more than it has.
+fn Search.evener_divisions(
+  self,
+  larger: [Size],
+  smaller: [Size],
+  draw_count: Int,
+  edit rng: Rng,
+) -> List<(List<Size>, List<Size>)> {
+  var words = larger + smaller
+  evenest_size = @families.divide(words, words.size / 2).0.size
+  greatest_gain = evenest_size - smaller.size
+  if greatest_gain == 0 { return [] }
+
+  var divisions = Set<(List<Size>, List<Size>)>()
+  for draw in 0..draw_count {
+    // The evenest division may have no room where a less even one has. So the draws take turns to
+    // aim for each size, from the evenest down to a gain of one word.
+    wanted_size = evenest_size - draw % greatest_gain
+    rng.shuffle(edit words)
+    (fewer, more) = @families.divide(words, wanted_size)
+    if fewer.size > smaller.size { _ = divisions.add((fewer, more)) }
+  }
+
+  divisions.keys()
+}
+
 fn pair_patience(grid_count: Size) -> Int {
   min(patience_for_pair, patience_for_all_pairs.ceil_div(grid_count * grid_count))
 }
 
 fn unevenness(parts: [Part]) -> Int { parts.sum(part => part.positions.size * part.positions.size) }
 
+// Moving words between grids
+
 // Finds homes for the waiting words, with no more in a grid than its capacity. A word may push out
 // others that weigh no more than it does, which then wait in turn. It gains weight with each offer,
 // so one that's hard to place comes to push out several that are easy.
-fn Search.rehoused(
+fn Search.find_homes(
   self,
   take parts: List<Part>,
   take waiting: List<Size>,
@@ -249,7 +263,7 @@ fn Search.rehoused(
     if group.size >= capacities[chosen] { _ = group.remove(rng.below(group.size)) }
     weights[word] += 1
     had = host.positions.sum(other => weights[other])
-    changed = @refitted(host, (group + [word]).sorted(), weights, had, edit rng) else continue
+    changed = @repack(host, (group + [word]).sorted(), weights, had, edit rng) else continue
 
     waiting = (waiting + host.positions).filter(other => not changed.positions.has(other))
     host = changed
@@ -262,8 +276,22 @@ fn Search.rehoused(
   parts
 }
 
+// Packing the grids
+
+// Returns a part for each group, from the most letters to the fewest, unless one doesn't fit.
+fn Search.fit_all(self, groups: [List<Size>], effort_divisor: Int, edit rng: Rng) -> List<Part>? {
+  var parts = List<Part>()
+  for group in groups.sorted_by(group => -@letter_count(group)) {
+    spots = @find_spots(group, Map(), @lengths(), effort_divisor, edit rng)
+    if spots.has(none) { return none }
+    parts.push(try @finish(group, spots, edit rng))
+  }
+
+  parts
+}
+
 // Returns the host with as much of the group as fits, unless that's no change or weighs too little.
-fn Search.refitted(
+fn Search.repack(
   self,
   host: Part,
   group: [Size],
@@ -273,20 +301,20 @@ fn Search.refitted(
 ) -> Part? {
   var start = Map<Size, Spot>()
   for i, word in host.positions { start[word] = host.puzzle.answers[i] }
-  spots = @squeezed(group, start, weights, offers_per_puzzle, edit rng)
+  spots = @find_spots(group, start, weights, offer_effort_divisor, edit rng)
 
   kept = lists.positions(group.size).filter(i => spots[i] is not none).map(i => group[i])
   if kept == host.positions or kept.sum(word => weights[word]) < min_weight { return none }
-  @finished(kept, spots.filter(spot => spot is not none), edit rng)
+  @finish(kept, spots.filter(spot => spot is not none), edit rng)
 }
 
 // Returns a spot for each word that found room. The search begins from those in `start`.
-fn Search.squeezed(
+fn Search.find_spots(
   self,
   group: [Size],
   start: Map<Size, Spot>,
   weights: [Int],
-  tries_per_puzzle: Int,
+  effort_divisor: Int,
   edit rng: Rng,
 ) -> List<Spot?> {
   request = @request.only(group)
@@ -296,18 +324,18 @@ fn Search.squeezed(
     if start.get(word) is some(spot) and board.spots[i] is none { _ = board.try_place(i, spot) }
   }
 
-  rounds = packing.rounds_for(board, @effort).ceil_div(tries_per_puzzle)
+  rounds = packing.rounds_for(board, @effort).ceil_div(effort_divisor)
   packing.squeeze(edit board, group.map(word => weights[word]), rounds, edit rng)
   board.spots
 }
 
 // Returns none if the message or the filler can't go around these answers.
-fn Search.finished(self, group: [Size], spots: [Spot?], edit rng: Rng) -> Part? {
+fn Search.finish(self, group: [Size], spots: [Spot?], edit rng: Rng) -> Part? {
   builder.build(@shape, @request, group, 0, edit rng, start: spots) catch _ { return none }
 }
 
 // Looks for more crossings. The part stays as it was if the new arrangement can't be filled.
-fn Search.polished(self, part: Part, edit rng: Rng) -> Part {
+fn Search.add_crossings(self, part: Part, edit rng: Rng) -> Part {
   start = part.puzzle.answers.map(answer => some(answer))
   builder.build(@shape, @request, part.positions, @effort, edit rng, start) catch _ { return part }
 }

@@ -32,8 +32,8 @@ pub fn Families.longest_chain(self) -> List<Size> {
 
 // Returns each grid's words in the list's order, and the grids in the order of their first words.
 // No two grids could share their words more evenly.
-pub fn Families.share(self, grid_count: Size) -> List<List<Size>> {
-  var groups = @spread(grid_count), is_even = false
+pub fn Families.share_evenly(self, grid_count: Size) -> List<List<Size>> {
+  var groups = @share_roughly(grid_count), is_even = false
   while not is_even {
     is_even = true
     for larger in 0..grid_count {
@@ -53,8 +53,8 @@ pub fn Families.share(self, grid_count: Size) -> List<List<Size>> {
   groups.sorted_by(group => group[0])
 }
 
-// Like `share`, but only as even as moving one word at a time can make it.
-pub fn Families.spread(self, grid_count: Size) -> List<List<Size>> {
+// Like `share_evenly`, but only as even as moving one word at a time can make it.
+pub fn Families.share_roughly(self, grid_count: Size) -> List<List<Size>> {
   require @depths.all(depth => depth < grid_count) and grid_count <= @depths.size
 
   var homes = copy @depths, sizes = List.filled(grid_count, 0), is_even = false

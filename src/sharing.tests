@@ -7,7 +7,7 @@ import ./words { parse_spelling_list }
 fn shared(list: Str) -> List<Text> {
   listed = parse_spelling_list(list)
   families = Families(listed)
-  families.share(families.longest_chain().size)
+  families.share_evenly(families.longest_chain().size)
     .map(group => group.map(word => listed[word].spelling).join(" "))
 }
 
@@ -35,7 +35,7 @@ test "a list is shared evenly among the fewest grids, or among more" (
   expect chain.all(a => chain.all(b => are_nested(listed[a], listed[b])))
 
   count = min(chain.size + each(0, Int(extra) % 7), listed.size)
-  groups = families.share(count)
+  groups = families.share_evenly(count)
   expect groups.size == count
   expect_shared(groups, listed)
   expect_even(groups, listed)
@@ -43,7 +43,7 @@ test "a list is shared evenly among the fewest grids, or among more" (
 
 test "no two grids could share families of any sizes more evenly" (compounds: [Compound; 5]) {
   listed = parse_spelling_list(list_of_compounds(compounds))
-  groups = Families(listed).share(each(2, 3, 4))
+  groups = Families(listed).share_evenly(each(2, 3, 4))
   expect_shared(groups, listed)
   expect_even(groups, listed)
 }

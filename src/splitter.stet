@@ -76,7 +76,7 @@ fn in_several_grids(request: Request, shape: Shape?, seed: Int, effort: Int) -> 
       var rng = random.new(seed)
       fitting.fit(request, families, max(chain.size, 2), chosen, effort, edit rng)
     }
-    none => squares.make(request, families.share(chain.size), effort, seed)
+    none => squares.make(request, families.share_evenly(chain.size), effort, seed)
   }
 
   if not are_valid(parts, request) { panic("the search made puzzles that break the rules") }
