@@ -10,6 +10,7 @@ import ./packing
 import ./problems { Impossible, Problem }
 import ./puzzle { Part, Puzzle, Request }
 import ./watchlist { Watchlist }
+import ./words { Word }
 
 // Builds a puzzle of the words at these positions in the whole list. If `start` has their answers
 // from an earlier search, this one goes on from there.
@@ -28,19 +29,43 @@ pub fn build(
   var board = Board(request, watchlist, shape)
   board.restore(start)
   packing.pack(edit board, effort, edit rng)
+  Part { positions, puzzle: finish(edit board, whole.words, edit rng) }
+}
+
+// Like `build`, but the words stay at these answers, and there's no search for better ones.
+pub fn build_around(
+  answers: [Spot?],
+  shape: Shape,
+  whole: Request,
+  positions: [Size],
+  edit rng: Rng,
+) -> Part {
+  claim if fails Impossible(e) { are_from_search(e.problems, whole) }
+
+  request = whole.only(positions)
+  watchlist = Watchlist(request)
+  var board = Board(request, watchlist, shape)
+  board.restore(answers)
+  Part { positions, puzzle: finish(edit board, whole.words, edit rng) }
+}
+
+// Fills the squares that the words have left.
+fn finish(edit board: Board, whole_list: [Word], edit rng: Rng) -> Puzzle {
+  claim if fails Impossible(e) { are_from_search(e.problems, old board.request) }
+
   problems = remaining_problems(edit board)
   if not problems.is_empty() { fail Impossible { problems } }
 
   var grid = board.grid
-  _ = grid.write_in_gaps(request.message_letters())
+  _ = grid.write_in_gaps(board.request.message_letters())
   free = Set.of(grid.gaps())
-  _ = decoys.plant(edit grid, request, watchlist, edit rng)
-  if not filler.fill_with_letters(edit grid, free, whole.words, watchlist, edit rng) {
+  _ = decoys.plant(edit grid, board.request, board.watchlist, edit rng)
+  if not filler.fill_with_letters(edit grid, free, whole_list, board.watchlist, edit rng) {
     fail Impossible { problems: [:unfillable] }
   }
 
   answers = board.spots.map(spot => spot else panic("no word is missing"))
-  Part { positions, puzzle: Puzzle { grid, answers } }
+  Puzzle { grid, answers }
 }
 
 fn remaining_problems(edit board: Board) -> List<Problem> {

@@ -331,7 +331,7 @@ fn Search.find_spots(
 
 // Returns none if the message or the filler can't go around these answers.
 fn Search.finish(self, group: [Size], spots: [Spot?], edit rng: Rng) -> Part? {
-  builder.build(@shape, @request, group, 0, edit rng, start: spots) catch _ { return none }
+  builder.build_around(spots, @shape, @request, group, edit rng) catch _ { return none }
 }
 
 // Looks for more crossings. The part stays as it was if the new arrangement can't be filled.
