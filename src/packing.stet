@@ -16,38 +16,41 @@ const interruption_chance = 0.1
 const first_temperature = 1.3
 const last_temperature = 0.3
 
-// The faults are missing words, message letters with no square, and words that the message spells.
-// The merit is the crossings, less a fraction of one if the message can be read without solving.
-data Score { faults: (Int, Int, Int), merit: F64 }
+// Fewer faults always make a better score, and the merit only decides between equal ones.
+data Score<Faults> { faults: Faults, merit: F64 }
 
-fn score_of(edit board: Board) -> Score {
-  fit = board.try_message()
-  exposure = F64(fit.longest_run) / F64(board.request.message_letters().size + 1)
-  Score {
-    faults: (board.spots.count(spot => spot is none), fit.lacking_squares, fit.clashes.size),
-    merit: F64(board.crossings) - exposure,
-  }
-}
-
-fn Score.beats(self, other: Score) -> Bool {
+fn Score.beats<Faults: Ordered + Equal>(self, other: Score<Faults>) -> Bool {
   if @faults != other.faults { @faults < other.faults } else { @merit > other.merit }
 }
 
 // No number of crossings makes up for a fault.
-fn Score.may_follow(self, current: Score, temperature: F64, edit rng: Rng) -> Bool {
+fn Score.may_follow<Faults: Ordered + Equal>(
+  self,
+  current: Score<Faults>,
+  temperature: F64,
+  edit rng: Rng,
+) -> Bool {
   if @faults != current.faults { return @faults < current.faults }
   @merit >= current.merit or rng.chance(((@merit - current.merit) / temperature).exp())
 }
+
+// Both kinds of faults are compared field by field, so the worst comes first. The lacking squares
+// and the clashes are the message's.
+data PackFaults { missing_words: Int = 0, lacking_squares: Int = 0, clashes: Int = 0 }
+data SqueezeFaults { lacking_squares: Int = 0, clashes: Int = 0, missing_weight: Int = 0 }
+
+PackFaults is Ordered
+SqueezeFaults is Ordered
 
 // Leaves the best arrangement that was found on the board, which may lack some of the words.
 pub fn pack(edit board: Board, effort: Int, edit rng: Rng) {
   place_longest_first(edit board, edit rng)
   rounds = rounds_for(board, effort)
-  var current = score_of(edit board), best = current, best_spots = board.spots
+  var current = pack_score(edit board), best = current, best_spots = board.spots
   for round in 0..rounds {
     earlier = copy board.spots
     rearrange(edit board, edit rng)
-    score = score_of(edit board)
+    score = pack_score(edit board)
     temperature =
       first_temperature + (last_temperature - first_temperature) * F64(round) / F64(rounds)
     if not score.may_follow(current, temperature, edit rng) {
@@ -65,18 +68,32 @@ pub fn pack(edit board: Board, effort: Int, edit rng: Rng) {
   board.restore(best_spots)
 }
 
+// The merit is the crossings, less a fraction of one if the message can be read without solving.
+fn pack_score(edit board: Board) -> Score<PackFaults> {
+  fit = board.try_message()
+  exposure = F64(fit.longest_run) / F64(board.request.message_letters().size + 1)
+  Score {
+    faults: PackFaults {
+      missing_words: board.spots.count(spot => spot is none),
+      lacking_squares: fit.lacking_squares,
+      clashes: fit.clashes.size,
+    },
+    merit: F64(board.crossings) - exposure,
+  }
+}
+
 // Like `pack`, but this only looks for room, and stops as soon as everything fits. The message
 // comes first, and then the words that weigh the most.
 pub fn squeeze(edit board: Board, weights: [Int], rounds: Int, edit rng: Rng) {
   place_longest_first(edit board, edit rng)
   clear_room_for_message(edit board, edit rng)
-  var current = tightness_of(edit board, weights)
+  var current = squeeze_score(edit board, weights)
   for _ in 0..rounds {
-    if current.faults == (0, 0, 0) { return }
+    if current.faults == SqueezeFaults {} { return }
     earlier = copy board.spots
     rearrange(edit board, edit rng)
     clear_room_for_message(edit board, edit rng)
-    score = tightness_of(edit board, weights)
+    score = squeeze_score(edit board, weights)
     if score.may_follow(current, last_temperature, edit rng) {
       current = score
     } else {
@@ -85,16 +102,15 @@ pub fn squeeze(edit board: Board, weights: [Int], rounds: Int, edit rng: Rng) {
   }
 }
 
-// Here the faults are message letters with no square, words that the message spells, and the weight
-// of the missing words. The merit is the squares that are left.
-fn tightness_of(edit board: Board, weights: [Int]) -> Score {
+// The merit is the squares that are left.
+fn squeeze_score(edit board: Board, weights: [Int]) -> Score<SqueezeFaults> {
   fit = board.try_message()
   Score {
-    faults: (
-      fit.lacking_squares,
-      fit.clashes.size,
-      board.missing_words().sum(word => weights[word]),
-    ),
+    faults: SqueezeFaults {
+      lacking_squares: fit.lacking_squares,
+      clashes: fit.clashes.size,
+      missing_weight: board.missing_words().sum(word => weights[word]),
+    },
     merit: F64(board.grid.gap_count()),
   }
 }

@@ -3,14 +3,16 @@ import ./puzzle { Request }
 import ./samples { request_for }
 import ./watchlist { Watchlist }
 
-fn packed(request: Request, width: Int, height: Int) -> Score {
+fn packed(request: Request, width: Int, height: Int) -> Score<PackFaults> {
   watchlist = Watchlist(request)
   var board = Board(request, watchlist, Shape { width, height }), rng = random.new(1)
   pack(edit board, usual_effort, edit rng)
-  score_of(edit board)
+  pack_score(edit board)
 }
 
-fn faultless(crossings: Int) -> Score { Score { faults: (0, 0, 0), merit: F64(crossings) } }
+fn faultless(crossings: Int) -> Score<PackFaults> {
+  Score { faults: PackFaults {}, merit: F64(crossings) }
+}
 
 test "a word square is found, with every square a crossing" {
   expect packed(request_for("cow, are, bed, cab, ore, wed", directions: [:right, :down]), 3, 3)
@@ -22,7 +24,8 @@ test "words with no letters in common are all placed" {
 }
 
 test "as few words as possible are left out" {
-  expect packed(request_for("abc, def, ghi, toolong"), 3, 2).faults == (2, 0, 0)
+  expect packed(request_for("abc, def, ghi, toolong"), 3, 2).faults
+    == PackFaults { missing_words: 2 }
 }
 
 // Tries every spot for the words from `first` on, and counts crossings from their squares alone.
