@@ -22,7 +22,7 @@ These are the rules that neither SPEC.md nor README.md gives.
 - Words go in the grid as capitals. Their spaces, hyphens, apostrophes and periods stay out of the grid, but show in the word list.
 - An entry with any other non-letter, such as `1. cat`, is refused by name. That goes for banned lists too, since skipping an entry could let its word through.
 - A word that's listed twice is hidden once. Two spellings of the same letters, such as ITS and IT'S, lie inside each other. So do two words with the same capitals, such as Maße and Masse.
-- Without `--no-accents`, É isn't the same letter as E, so banning a word doesn't ban its accented look-alikes. Nor are ẞ and SS the same.
+- With `--no-accents`, rules 1, 2, 4 and 7 go by the letters in the grid. Without it, É isn't the same letter as E, so banning a word doesn't ban its accented look-alikes. Nor are ẞ and SS the same.
 
 ### The message
 - Pupils see a blank for each of its letters, so they know where it ends. An underscore counts as a space. With `--no-accents`, a letter that has no single character as a capital, such as Ẹ́ or J̌, gets one blank.
@@ -34,7 +34,7 @@ These are the rules that neither SPEC.md nor README.md gives.
   - If it's too long, the refusal says by how many squares. With `--split`, that's the shortfall beside the longest word.
   - If it holds a word that was in the way, that word is named. If only other words were, the refusal says that it couldn't be placed. Both end with a line that suggests rewording it.
   - Without `--size`, at least two squares larger than the first are tried, even beyond 15x15.
-  - With `--split` and `--size`, it's only refused if it can't be placed even beside one of the words alone. With `--split` and no size, it's refused if no way is found to place it in the fewest grids, even if each word alone would do. So are gaps that can't be filled.
+  - With `--split` and `--size`, it's only refused if there's a word that it can't be placed beside, even with that word alone in a grid. With `--split` and no size, it's refused if no way is found to place it in the fewest grids, even if each word alone would do. So are gaps that can't be filled.
 - Without `--split`, a refusal for a word that lies inside another listed word, or that found no room, ends with a line that suggests `--split`.
 
 ### Grids
